@@ -1,0 +1,13 @@
+# Notes
+
+## Open questions about the spec
+- **May one cell go to several outputs in the same tick?** The spec says that an input offers at most one cell, and that a packet for several outputs may be served in installments. We read that as yes: the one cell is copied to whichever of its outputs take it, and the others get it later.
+- **Where does a packet for several outputs wait?** The spec doesn't say. It waits in the input's ordinary queue for each of them. A queue of its own, as many real switches have, would let it pass other packets, and let one crowded output hold up the rest.
+
+## Rules that must always hold
+1. In a tick, each output takes at most one cell, and each input offers at most one.
+2. When rounds run to completion, no idle input holds a cell for an idle output. So a crowded output never blocks traffic for the others.
+3. Packets from one input to one output arrive in the order they were sent, whether they're for one output or for several.
+4. Every packet reaches each of its outputs exactly once, with the bytes that were sent, and reaches no other output.
+5. No queue waits forever, however much other traffic there is.
+6. The waiting times that are reported are the ones that the packets had.
