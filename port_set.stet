@@ -1,0 +1,80 @@
+// Sets of ports, each held in one word.
+
+pub const max_ports = 64
+
+pub type Port = Int where 0 <= it < max_ports
+
+pub type PortSet { bits: u64 = 0 }
+
+// The ports below `count`.
+pub fn PortSet.below(count: Int) -> PortSet {
+  require 1 <= count <= max_ports
+  claim every port: Port { result.has(port) == (port < count) }
+
+  PortSet { bits: u64.max_value() >> (max_ports - count) }
+}
+
+pub fn PortSet.has(self, port: Port) -> Bool { (@bits >> port) & 1 == 1 }
+
+pub fn PortSet.is_empty(self) -> Bool { @bits == 0 }
+
+pub fn PortSet.count(self) -> Int { @bits.count_ones() }
+
+pub fn PortSet.add(edit self, port: Port) {
+  claim every other: Port { @has(other) == (other == port or (old self).has(other)) }
+
+  @bits |= u64(1) << port
+}
+
+pub fn PortSet.remove(edit self, port: Port) {
+  claim every other: Port { @has(other) == (other != port and (old self).has(other)) }
+
+  @bits &= ~(u64(1) << port)
+}
+
+pub fn PortSet.intersection(self, other: PortSet) -> PortSet {
+  claim every port: Port { result.has(port) == (@has(port) and other.has(port)) }
+
+  PortSet { bits: @bits & other.bits }
+}
+
+// The member that a rotating priority picks: the first at or after `start`, going round from the
+// last port to port 0.
+pub fn PortSet.first_from(self, start: Port) -> Port {
+  require not @is_empty()
+  claim @has(result) by bits
+  claim every port: Port {
+    if @has(port) { steps_round(start, result) <= steps_round(start, port) }
+  } by bits
+
+  (start + @bits.rotate_right(start).trailing_zeros()) & (max_ports - 1)
+}
+
+// The members, in rising order. It keeps its own word, so a loop may change the set.
+pub fn PortSet.members(self) -> Members { Members { left: self } }
+
+pub type Members { left: PortSet }
+
+pub Members is Iterator {
+  fn next(edit self) -> Port? {
+    claim (result is none) == (old @left).is_empty()
+    claim if result is some(port) {
+      (old @left).has(port) and every other: Port {
+        @left.has(other) == (other != port and (old @left).has(other))
+      }
+    }
+
+    if @left.is_empty() { return none }
+    port = @left.bits.trailing_zeros()
+    @left.bits &= @left.bits - 1
+    port
+  }
+}
+
+// The port after this one, going round. A smaller switch can go round all 64 too, since the ports
+// that it lacks are in none of its sets.
+pub fn after(port: Port) -> Port { (port + 1) & (max_ports - 1) }
+
+spec fn steps_round(from: Int, to: Int) -> Int {
+  if to >= from { to - from } else { to - from + max_ports }
+}
