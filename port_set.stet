@@ -4,7 +4,11 @@ pub const max_ports = 64
 
 pub type Port = Int where 0 <= it < max_ports
 
-pub type PortSet { bits: u64 = 0 }
+pub type PortSet { bits: u64 }
+
+PortSet is Equal
+
+pub const no_ports = PortSet { bits: 0 }
 
 // The ports below `count`.
 pub fn PortSet.below(count: Int) -> PortSet {

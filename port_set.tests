@@ -1,5 +1,5 @@
 fn set_of(ports: [Port]) -> PortSet {
-  var set = PortSet {}
+  var set = no_ports
   for port in ports { set.add(port) }
   set
 }
