@@ -14,7 +14,7 @@ pub type Requests {
   wanted: PortSet = no_ports,
 }
 
-pub fn Requests.has(self, input: Port, output: Port) -> Bool { @inputs_for[output].has(input) }
+pub fn Requests.is_empty(self) -> Bool { @wanted.is_empty() }
 
 pub fn Requests.raise(edit self, input: Port, output: Port) {
   @inputs_for[output].add(input)

@@ -1,0 +1,64 @@
+fn Switch.drain(edit self) -> List<Delivery> {
+  var deliveries = List<Delivery>()
+  while not @is_empty() { deliveries.append(@tick().deliveries) }
+  deliveries
+}
+
+test "a packet crosses a cell at a time, and arrives whole" {
+  var switch = Switch.new(4, cell_size: 4)
+  expect switch.tick() == Tick { crossings: [], deliveries: [], rounds: 0 }
+  expect switch.send(1, 2, "crossbars") == 0
+  for cell in 0..3 {
+    expect switch.queued_cells(1, 2) == 3 - cell
+    tick = switch.tick()
+    expect tick.crossings == [Crossing { input: 1, output: 2, packet: 0, cell }]
+    expect tick.deliveries.size == if cell == 2 { 1 } else { 0 }
+    for delivery in tick.deliveries {
+      expect delivery == Delivery {
+        input: 1,
+        output: 2,
+        packet: 0,
+        bytes: copy "crossbars".bytes,
+        cells: 3,
+        sent_at: 1,
+        wait: 0,
+      }
+    }
+  }
+
+  expect switch.is_empty() and switch.now == 4
+}
+
+test "an empty packet takes one cell" {
+  var switch = Switch.new(1)
+  switch.send(0, 0, "")
+  expect switch.drain().map(delivery => (delivery.bytes.size, delivery.cells)) == [(0, 1)]
+}
+
+test "cells that reach an output in turns aren't mixed up" {
+  var switch = Switch.new(64, cell_size: 2)
+  switch.send(0, 63, "aabbc")
+  switch.send(63, 63, "xxyy")
+  arrivals = switch.drain().map(delivery => (delivery.bytes.utf8_lossy(), delivery.wait))
+  expect arrivals == [("xxyy", 2), ("aabbc", 2)]
+}
+
+test "a packet for a quiet output passes those for a crowded one" {
+  var switch = Switch.new(8)
+  for input in 0..8 {
+    for _ in 0..20 { switch.send(input, 0, "crowd") }
+  }
+
+  quiet = switch.send(5, 1, "quiet")
+  expect switch.tick().deliveries.any(delivery => delivery.packet == quiet)
+}
+
+test "a port that the switch lacks is refused, and nothing changes" {
+  var switch = Switch.new(4)
+  port = each(-1, 4, 64, Int.max_value(), Int.min_value())
+  expect switch.send(port, 0, "x") fails :no_such_input(port)
+  expect switch.send(0, port, "x") fails :no_such_output(port)
+  expect switch.queued_cells(port, 0) fails :no_such_input(port)
+  expect switch.queued_cells(0, port) fails :no_such_output(port)
+  expect switch.is_empty() and switch.send(3, 3, "x") == 0
+}
