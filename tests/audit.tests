@@ -1,0 +1,87 @@
+// Runs a switch, and checks each tick in two ways: against the plain switch, and against the rules
+// in NOTES.md, which hold whichever way the ports are paired.
+import crossbar { Rounds, Switch, Tick }
+import ./plain { PlainSwitch }
+
+// A packet that an output has yet to get.
+data Owed { packet: Int, bytes: List<u8>, crossed: Int = 0, waited: Int = 0 }
+
+pub type Audit {
+  pub readonly switch: Switch,
+  plain: PlainSwitch,
+  // By input and output, oldest first. A pair with nothing owed has no entry.
+  owed: Map<(Int, Int), List<Owed>>,
+}
+
+pub fn Audit.new(ports: Int, cell_size: Int, rounds: Rounds) -> Audit {
+  Audit {
+    switch: Switch.new(ports, cell_size, rounds),
+    plain: PlainSwitch.new(ports, cell_size, rounds),
+    owed: Map(),
+  }
+}
+
+pub fn Audit.send(edit self, input: Int, output: Int, bytes: [u8]) {
+  packet = @switch.send(input, output, bytes)
+  expect packet == @plain.send(input, output, bytes)
+  @owed.get_or_insert((input, output), []).push(Owed { packet, bytes })
+  expect @switch.queued_cells(input, output) == @plain.queued_cells(input, output)
+}
+
+pub fn Audit.tick(edit self) {
+  tick = @switch.tick()
+  expect_one_cell_per_port(tick)
+  if @switch.rounds is :to_completion { @expect_no_idle_pair(tick) }
+  @settle(tick)
+  expect @switch.is_empty() == @owed.is_empty()
+  expect tick == @plain.tick()
+}
+
+// Ticks until every packet has arrived.
+pub fn Audit.drain(edit self) {
+  while not @owed.is_empty() { @tick() }
+}
+
+fn expect_one_cell_per_port(tick: Tick) {
+  var outputs = Set<Int>(), offers = Map<Int, (Int, Int)>()
+  for crossing in tick.crossings {
+    expect not outputs.has(crossing.output)
+    outputs.add(crossing.output)
+    cell = (crossing.packet, crossing.cell)
+    expect offers.get_or_insert(crossing.input, cell) == cell
+  }
+}
+
+fn Audit.expect_no_idle_pair(self, tick: Tick) {
+  busy_inputs = Set.of(tick.crossings.map(crossing => crossing.input))
+  busy_outputs = Set.of(tick.crossings.map(crossing => crossing.output))
+  for (input, output), _ in @owed { expect busy_inputs.has(input) or busy_outputs.has(output) }
+}
+
+// Only the next cell of a pair's oldest packet may cross, and only that packet may arrive. Waits
+// are counted a tick at a time, where the switch works them out from its clock.
+fn Audit.settle(edit self, tick: Tick) {
+  for _, edit packets in @owed {
+    for edit packet in packets { packet.waited += 1 }
+  }
+
+  var arrivals = 0
+  for crossing in tick.crossings {
+    pair = (crossing.input, crossing.output)
+    edit packets = @owed.get(pair) else panic("a cell crossed that nobody sent")
+    expect (crossing.packet, crossing.cell) == (packets[0].packet, packets[0].crossed)
+    packets[0].crossed += 1
+    packets[0].waited -= 1
+    if packets[0].crossed * @switch.cell_size < packets[0].bytes.size { continue }
+
+    owed = packets.remove(0)
+    delivery = tick.deliveries[arrivals]
+    arrivals += 1
+    expect (delivery.input, delivery.output) == pair and delivery.packet == owed.packet
+    expect delivery.bytes == owed.bytes
+    expect delivery.cells == owed.crossed and delivery.wait == owed.waited
+  }
+
+  expect tick.deliveries.size == arrivals
+  @owed.retain((_, packets) => not packets.is_empty())
+}

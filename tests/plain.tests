@@ -1,0 +1,110 @@
+// A slow, plain switch to compare the real one with. It uses no masks, keeps every cell as a value
+// of its own, and calls none of the package's code.
+import crossbar { Crossing, Delivery, Rounds, Tick }
+
+data Cell { packet: Int, index: Int, is_last: Bool, bytes: List<u8>, sent_at: Int }
+
+pub type PlainSwitch {
+  ports: Int,
+  cell_size: Int,
+  rounds: Rounds,
+  now: Int,
+  packets_sent: Int,
+  // Both are by input, and then by output.
+  queues: List<List<List<Cell>>>,
+  received: List<List<List<u8>>>,
+  grant_priority: List<Int>,
+  accept_priority: List<Int>,
+}
+
+pub fn PlainSwitch.new(ports: Int, cell_size: Int, rounds: Rounds) -> PlainSwitch {
+  PlainSwitch {
+    ports,
+    cell_size,
+    rounds,
+    now: 0,
+    packets_sent: 0,
+    queues: List.filled(ports, List.filled(ports, List<Cell>())),
+    received: List.filled(ports, List.filled(ports, List<u8>())),
+    grant_priority: List.filled(ports, 0),
+    accept_priority: List.filled(ports, 0),
+  }
+}
+
+pub fn PlainSwitch.send(edit self, input: Int, output: Int, bytes: [u8]) -> Int {
+  var pieces: List<List<u8>> = [[]]
+  for byte in bytes {
+    if pieces[pieces.size - 1].size == @cell_size { pieces.push([]) }
+    pieces[pieces.size - 1].push(byte)
+  }
+
+  packet = @packets_sent
+  @packets_sent += 1
+  for index, piece in pieces {
+    is_last = index == pieces.size - 1
+    @queues[input][output].push(Cell { packet, index, is_last, bytes: piece, sent_at: @now })
+  }
+
+  packet
+}
+
+pub fn PlainSwitch.queued_cells(self, input: Int, output: Int) -> Int {
+  @queues[input][output].size
+}
+
+pub fn PlainSwitch.tick(edit self) -> Tick {
+  var sources = List<Int?>.filled(@ports, none), rounds = 0
+  while @rounds is not :at_most(limit) or rounds < limit {
+    if not @run_round(edit sources, rounds == 0) { break }
+    rounds += 1
+  }
+
+  var tick = Tick { crossings: [], deliveries: [], rounds }
+  for output, source in sources {
+    input = source else continue
+    cell = @queues[input][output].remove(0)
+    tick.crossings.push(Crossing { input, output, packet: cell.packet, cell: cell.index })
+    @received[input][output].extend(cell.bytes)
+    if cell.is_last {
+      tick.deliveries.push(Delivery {
+        input,
+        output,
+        packet: cell.packet,
+        bytes: @received[input][output].take(),
+        cells: cell.index + 1,
+        sent_at: cell.sent_at,
+        wait: @now - (cell.sent_at + cell.index),
+      })
+    }
+  }
+
+  @now += 1
+  tick
+}
+
+// `sources` has the input, if any, that each output is paired with. Returns whether it added one.
+fn PlainSwitch.run_round(edit self, edit sources: [Int?], is_first: Bool) -> Bool {
+  grants = List.filled_by(@ports, output => {
+    @in_turn(@grant_priority[output]).first_where(input => @requests(input, output, sources))
+  })
+
+  for input in 0..@ports {
+    granting = @in_turn(@accept_priority[input]).filter(output => grants[output] == input)
+    output = granting.first() else continue
+    sources[output] = input
+    if is_first {
+      @accept_priority[input] = (output + 1) % @ports
+      @grant_priority[output] = (input + 1) % @ports
+    }
+  }
+
+  grants.any(grant => grant is not none)
+}
+
+fn PlainSwitch.requests(self, input: Int, output: Int, sources: [Int?]) -> Bool {
+  sources[output] is none and not @queues[input][output].is_empty() and not sources.has(input)
+}
+
+fn PlainSwitch.in_turn(self, first: Int) -> List<Int> {
+  List.filled_by(@ports, step => (first + step) % @ports)
+}

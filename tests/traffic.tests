@@ -1,0 +1,44 @@
+import crossbar { Rounds }
+import random
+import ./audit { Audit }
+
+// With so few ports, generated packets often compete.
+type Small = Int where 1 <= it <= 4
+type Step = send(u8, u8, List<u8>) | tick
+
+test "any traffic on a small switch keeps the rules" (
+  ports: Small,
+  cell_size: Small,
+  limit: Small?,
+  steps: List<Step>,
+) {
+  var audit =
+    Audit.new(ports, cell_size, if limit is some(n) { :at_most(n) } else { :to_completion })
+  for step in steps {
+    match step {
+      :send(input, output, bytes) => audit.send(Int(input) % ports, Int(output) % ports, bytes)
+      :tick => audit.tick()
+    }
+  }
+
+  audit.drain()
+}
+
+// Two bursts of more than the switch can carry, so that its queues fill, empty and are used again.
+test "heavy traffic keeps the rules" {
+  set_time_limit(120s)
+  ports = each(5, 33, 64)
+  rounds: Rounds = each(:at_most(1), :at_most(2), :to_completion)
+  var audit = Audit.new(ports, 4, rounds), rng = random.new(ports)
+  for _ in 0..2 {
+    for _ in 0..400 / ports {
+      for input in 0..ports {
+        audit.send(input, rng.below(ports), rng.bytes(rng.below(13)))
+      }
+
+      audit.tick()
+    }
+
+    audit.drain()
+  }
+}
