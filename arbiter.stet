@@ -1,4 +1,5 @@
-// Pairs inputs with outputs, by rounds of request, grant and accept. This is McKeown's iSLIP.
+// Pairs inputs with outputs, by rounds of request, grant and accept. This is McKeown's iSLIP,
+// extended to multicast: several outputs may take the one cell that an input offers.
 import ./port_set { Port, PortSet, after, max_ports, no_ports }
 
 pub type RoundLimit = Int where it >= 1
@@ -12,18 +13,42 @@ pub type Requests {
   inputs_for: [PortSet; max_ports] = [no_ports; max_ports],
   // The outputs that any input holds a cell for.
   wanted: PortSet = no_ports,
+  // For each input, the outputs whose next cell is part of a multicast packet.
+  multicast: [PortSet; max_ports] = [no_ports; max_ports],
+  // The serial numbers of those cells, by input and then by output.
+  serials: List<[Int; max_ports]>,
 }
 
 pub fn Requests.is_empty(self) -> Bool { @wanted.is_empty() }
 
-pub fn Requests.raise(edit self, input: Port, output: Port) {
+// Says which cell is next from an input to an output. Only a multicast cell has a serial number,
+// which is the same in each of its queues.
+pub fn Requests.raise(edit self, input: Port, output: Port, serial: Int? = none) {
   @inputs_for[output].add(input)
   @wanted.add(output)
+  if serial is some(number) {
+    @multicast[input].add(output)
+    @serials[input][output] = number
+  } else {
+    @multicast[input].remove(output)
+  }
 }
 
 pub fn Requests.withdraw(edit self, input: Port, output: Port) {
   @inputs_for[output].remove(input)
+  @multicast[input].remove(output)
   if @inputs_for[output].is_empty() { @wanted.remove(output) }
+}
+
+// The outputs among `candidates` whose next cell from the input is the same as this output's.
+fn Requests.sharing(self, input: Port, output: Port, candidates: PortSet) -> PortSet {
+  var outputs = no_ports
+  serials = @serials[input]
+  for other in @multicast[input].intersection(candidates).members() {
+    if serials[other] == serials[output] { outputs.add(other) }
+  }
+
+  outputs
 }
 
 pub data Matching {
@@ -41,7 +66,7 @@ pub type Arbiter {
   accept_priority: [Port; max_ports] = [0; max_ports],
 }
 
-pub fn Requests.new() -> Requests { Requests {} }
+pub fn Requests.new() -> Requests { Requests { serials: List.filled(max_ports, [0; max_ports]) } }
 
 pub fn Arbiter.new() -> Arbiter { Arbiter {} }
 
@@ -49,11 +74,14 @@ pub fn Arbiter.match_ports(edit self, requests: Requests, rounds: Rounds) -> Mat
   var matching = Matching {}, grants = [no_ports; max_ports]
   var idle_inputs = PortSet.below(max_ports), open_outputs = requests.wanted
 
+  // For each output, the busy inputs that are offering just the cell that it needs next.
+  var on_offer = [no_ports; max_ports]
+
   while rounds is not :at_most(limit) or matching.rounds < limit {
     // Request and grant. An output that gets no request now won't get one in a later round.
     var granted_inputs = no_ports
     for output in open_outputs.members() {
-      requesters = requests.inputs_for[output].intersection(idle_inputs)
+      requesters = requests.inputs_for[output].intersection(idle_inputs).union(on_offer[output])
       if requesters.is_empty() {
         open_outputs.remove(output)
         continue
@@ -70,14 +98,27 @@ pub fn Arbiter.match_ports(edit self, requests: Requests, rounds: Rounds) -> Mat
     // move one past a queue that's waiting for its turn, every time.
     is_first_round = matching.rounds == 0
     for input in granted_inputs.members() {
-      output = replace(edit grants[input], no_ports).first_from(@accept_priority[input])
-      idle_inputs.remove(input)
-      open_outputs.remove(output)
-      matching.outputs.add(output)
-      matching.source[output] = input
-      if is_first_round {
-        @accept_priority[input] = after(output)
-        @grant_priority[output] = after(input)
+      // A busy input requested only for the cell that it's offering, so it accepts every grant.
+      var accepted = replace(edit grants[input], no_ports)
+      if idle_inputs.has(input) {
+        idle_inputs.remove(input)
+        chosen = accepted.first_from(@accept_priority[input])
+        if is_first_round { @accept_priority[input] = after(chosen) }
+
+        if requests.multicast[input].has(chosen) {
+          sharing = requests.sharing(input, chosen, open_outputs)
+          for output in sharing.members() { on_offer[output].add(input) }
+          accepted = accepted.intersection(sharing)
+        } else {
+          accepted = PortSet.only(chosen)
+        }
+      }
+
+      for output in accepted.members() {
+        open_outputs.remove(output)
+        matching.outputs.add(output)
+        matching.source[output] = input
+        if is_first_round { @grant_priority[output] = after(input) }
       }
     }
 

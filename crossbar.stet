@@ -7,7 +7,7 @@
 pub module
 
 import ./arbiter { Arbiter, Requests }
-import ./port_set { Port, max_ports }
+import ./port_set { Port, PortSet, max_ports, no_ports }
 import ./queue { Packet, Queue, cells_for }
 
 // A switch has this many inputs, and as many outputs. Each side is numbered from 0.
@@ -20,22 +20,23 @@ pub type CellSize = queue.CellSize
 pub type Rounds = arbiter.Rounds
 pub type RoundLimit = arbiter.RoundLimit
 
-pub type Problem = no_such_input(Int) | no_such_output(Int)
+pub type Problem = no_such_input(Int) | no_such_output(Int) | no_outputs
 
 Problem is Shown {
   fn text(self) -> Text {
     match self {
       :no_such_input(input) => "the switch has no input {input}"
       :no_such_output(output) => "the switch has no output {output}"
+      :no_outputs => "a packet needs at least one output"
     }
   }
 }
 
-// One cell, taken by one output.
+// One cell, taken by one output. A cell that several outputs take has a Crossing for each.
 pub data Crossing {
   input: Int,
   output: Int,
-  // The number that `send` returned.
+  // The number that `send` or `multicast` returned.
   packet: Int,
   // The cell's position in that packet, from 0.
   cell: Int,
@@ -45,7 +46,7 @@ pub data Crossing {
 pub data Delivery {
   input: Int,
   output: Int,
-  // The number that `send` returned.
+  // The number that `send` or `multicast` returned.
   packet: Int,
   bytes: List<u8>,
   cells: Int,
@@ -71,6 +72,7 @@ pub type Switch {
   // The ticks so far.
   pub readonly now: Int,
   packets_sent: Int,
+  multicast_cells_sent: Int,
   // One for each pair of ports, at `queue_index`.
   queues: List<Queue>,
   requests: Requests,
@@ -88,6 +90,7 @@ pub fn Switch.new(
     rounds,
     now: 0,
     packets_sent: 0,
+    multicast_cells_sent: 0,
     queues: List.filled_by(ports * ports, _ => Queue.new()),
     requests: Requests.new(),
     arbiter: Arbiter.new(),
@@ -98,12 +101,37 @@ pub fn Switch.new(
 // Its first cell can cross in the next tick.
 pub fn Switch.send(edit self, input: Int, output: Int, bytes: [u8]) -> ignorable Int fails Problem {
   from = @input_port(input)
-  to = @output_port(output)
+  @enqueue(from, PortSet.only(@output_port(output)), bytes)
+}
+
+// Like `send`, for a packet that goes to several outputs. Each gets one copy, even if it's listed
+// twice. Outputs that are free together take a cell in the same tick, and the rest take it later.
+pub fn Switch.multicast(edit self, input: Int, outputs: [Int], bytes: [u8]) -> ignorable Int
+    fails Problem {
+  from = @input_port(input)
+  var to = no_ports
+  for output in outputs { to.add(@output_port(output)) }
+  if to.is_empty() { fail :no_outputs }
+  @enqueue(from, to, bytes)
+}
+
+fn Switch.enqueue(edit self, input: Port, outputs: PortSet, bytes: [u8]) -> Int {
   id = @packets_sent
   @packets_sent += 1
-  packet = Packet { id, bytes, cells: cells_for(bytes.size, @cell_size), sent_at: @now }
-  @queues[queue_index(@ports, from, to)].push(Frozen.of(packet))
-  @requests.raise(from, to)
+  cells = cells_for(bytes.size, @cell_size)
+  var first_serial: Int? = none
+  if outputs.count() > 1 {
+    first_serial = @multicast_cells_sent
+    @multicast_cells_sent += cells
+  }
+
+  packet = Frozen.of(Packet { id, bytes, cells, sent_at: @now, first_serial })
+  for output in outputs.members() {
+    edit queue = @queues[queue_index(@ports, input, output)]
+    if queue.cells == 0 { @requests.raise(input, output, first_serial) }
+    queue.push(packet)
+  }
+
   id
 }
 
@@ -118,10 +146,15 @@ pub fn Switch.tick(edit self) -> ignorable Tick {
     input = matching.source[output]
     edit queue = @queues[queue_index(@ports, input, output)]
     moved = queue.move_cell(@cell_size)
-    if queue.cells == 0 { @requests.withdraw(input, output) }
+    if queue.cells == 0 {
+      @requests.withdraw(input, output)
+    } else {
+      @requests.raise(input, output, queue.next_serial())
+    }
+
     tick.crossings.push(Crossing { input, output, packet: moved.packet, cell: moved.cell })
 
-    Packet { id, bytes, cells, sent_at } = take moved.arrival else continue
+    Packet { id, bytes, cells, sent_at, .. } = take moved.arrival else continue
     wait = @now - sent_at - cells
     tick.deliveries.push(Delivery { input, output, packet: id, bytes, cells, sent_at, wait })
   }

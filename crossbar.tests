@@ -58,7 +58,57 @@ test "a port that the switch lacks is refused, and nothing changes" {
   port = each(-1, 4, 64, Int.max_value(), Int.min_value())
   expect switch.send(port, 0, "x") fails :no_such_input(port)
   expect switch.send(0, port, "x") fails :no_such_output(port)
+  expect switch.multicast(port, [0, 1], "x") fails :no_such_input(port)
+  expect switch.multicast(0, [0, 1, port], "x") fails :no_such_output(port)
   expect switch.queued_cells(port, 0) fails :no_such_input(port)
   expect switch.queued_cells(0, port) fails :no_such_output(port)
   expect switch.is_empty() and switch.send(3, 3, "x") == 0
+}
+
+test "a packet with no outputs is refused" {
+  var switch = Switch.new(4)
+  expect switch.multicast(0, [], "x") fails :no_outputs
+}
+
+// The (input, output) pairs of the next tick.
+fn Switch.next_pairs(edit self) -> List<(Int, Int)> {
+  @tick().crossings.map(crossing => (crossing.input, crossing.output))
+}
+
+test "one cell reaches all 64 outputs in a tick" {
+  var switch = Switch.new(64, rounds: :at_most(1))
+  switch.multicast(9, List.filled_by(64, output => output), "all")
+  expect switch.next_pairs() == List.filled_by(64, output => (9, output))
+  expect switch.is_empty()
+}
+
+test "an output that's listed twice gets one copy" {
+  var switch = Switch.new(4)
+  switch.multicast(0, [3, 1, 3], "x")
+  expect switch.drain().map(delivery => delivery.output) == [1, 3]
+}
+
+test "a busy output takes its copy in a later installment" {
+  var switch = Switch.new(4)
+  switch.send(0, 2, "rival")
+  switch.multicast(1, [1, 2, 3], "news")
+  expect switch.next_pairs() == [(1, 1), (0, 2), (1, 3)]
+  expect switch.next_pairs() == [(1, 2)]
+}
+
+test "an output whose grant was refused can join a cell that's on offer" {
+  var switch = Switch.new(4)
+  switch.send(0, 0, "a")
+  switch.send(0, 2, "b")
+  switch.multicast(1, [1, 2], "news")
+  expect switch.next_pairs() == [(0, 0), (1, 1), (1, 2)]
+}
+
+test "multicast and other packets keep their order" {
+  var switch = Switch.new(4, cell_size: 2)
+  switch.send(0, 1, "before")
+  switch.multicast(0, [1, 2], "both")
+  switch.send(0, 1, "x")
+  arrivals = switch.drain().filter(delivery => delivery.output == 1)
+  expect arrivals.map(delivery => delivery.bytes.utf8_lossy()) == ["before", "both", "x"]
 }

@@ -10,6 +10,12 @@ PortSet is Equal
 
 pub const no_ports = PortSet { bits: 0 }
 
+pub fn PortSet.only(port: Port) -> PortSet {
+  claim every other: Port { result.has(other) == (other == port) }
+
+  PortSet { bits: u64(1) << port }
+}
+
 // The ports below `count`.
 pub fn PortSet.below(count: Int) -> PortSet {
   require 1 <= count <= max_ports
@@ -40,6 +46,12 @@ pub fn PortSet.intersection(self, other: PortSet) -> PortSet {
   claim every port: Port { result.has(port) == (@has(port) and other.has(port)) }
 
   PortSet { bits: @bits & other.bits }
+}
+
+pub fn PortSet.union(self, other: PortSet) -> PortSet {
+  claim every port: Port { result.has(port) == (@has(port) or other.has(port)) }
+
+  PortSet { bits: @bits | other.bits }
 }
 
 // The member that a rotating priority picks: the first at or after `start`, going round from the

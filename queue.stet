@@ -3,7 +3,14 @@
 
 pub type CellSize = Int where it >= 1
 
-pub data Packet { id: Int, bytes: List<u8>, cells: Size, sent_at: Int }
+pub data Packet {
+  id: Int,
+  bytes: List<u8>,
+  cells: Size,
+  sent_at: Int,
+  // The serial number of a multicast packet's first cell. Its other cells have the next ones.
+  first_serial: Int? = none,
+}
 
 // A last cell that isn't full takes as long to cross as any other, and an empty packet needs one
 // cell to say that it was sent.
@@ -15,6 +22,7 @@ pub fn cells_for(bytes: Size, cell_size: CellSize) -> Size {
 }
 
 pub type Queue {
+  // A multicast packet is stored once, and is in the queue for each of its outputs.
   packets: Deque<Frozen<Packet>>,
   // The cells that have yet to cross, in all of those packets.
   pub readonly cells: Size,
@@ -31,6 +39,9 @@ pub fn Queue.push(edit self, take packet: Frozen<Packet>) {
   @cells += packet.cells
   @packets.push_back(packet)
 }
+
+// The serial number of the next cell to cross, if that's part of a multicast packet.
+pub fn Queue.next_serial(self) -> Int? { (try @packets.first()?.first_serial) + @crossed }
 
 pub data Moved {
   packet: Int,

@@ -21,11 +21,17 @@ pub fn Audit.new(ports: Int, cell_size: Int, rounds: Rounds) -> Audit {
   }
 }
 
-pub fn Audit.send(edit self, input: Int, output: Int, bytes: [u8]) {
-  packet = @switch.send(input, output, bytes)
-  expect packet == @plain.send(input, output, bytes)
-  @owed.get_or_insert((input, output), []).push(Owed { packet, bytes })
-  expect @switch.queued_cells(input, output) == @plain.queued_cells(input, output)
+pub fn Audit.send(edit self, input: Int, outputs: [Int], bytes: [u8]) {
+  packet = match outputs {
+    [output] => @switch.send(input, output, bytes)
+    else => @switch.multicast(input, outputs, bytes)
+  }
+
+  expect packet == @plain.send(input, outputs, bytes)
+  for output in Set.of(outputs) {
+    @owed.get_or_insert((input, output), []).push(Owed { packet, bytes })
+    expect @switch.queued_cells(input, output) == @plain.queued_cells(input, output)
+  }
 }
 
 pub fn Audit.tick(edit self) {

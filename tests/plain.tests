@@ -31,7 +31,7 @@ pub fn PlainSwitch.new(ports: Int, cell_size: Int, rounds: Rounds) -> PlainSwitc
   }
 }
 
-pub fn PlainSwitch.send(edit self, input: Int, output: Int, bytes: [u8]) -> Int {
+pub fn PlainSwitch.send(edit self, input: Int, outputs: [Int], bytes: [u8]) -> Int {
   var pieces: List<List<u8>> = [[]]
   for byte in bytes {
     if pieces[pieces.size - 1].size == @cell_size { pieces.push([]) }
@@ -42,7 +42,8 @@ pub fn PlainSwitch.send(edit self, input: Int, output: Int, bytes: [u8]) -> Int 
   @packets_sent += 1
   for index, piece in pieces {
     is_last = index == pieces.size - 1
-    @queues[input][output].push(Cell { packet, index, is_last, bytes: piece, sent_at: @now })
+    cell = Cell { packet, index, is_last, bytes: piece, sent_at: @now }
+    for output in Set.of(outputs) { @queues[input][output].push(cell) }
   }
 
   packet
@@ -90,11 +91,12 @@ fn PlainSwitch.run_round(edit self, edit sources: [Int?], is_first: Bool) -> Boo
 
   for input in 0..@ports {
     granting = @in_turn(@accept_priority[input]).filter(output => grants[output] == input)
-    output = granting.first() else continue
-    sources[output] = input
-    if is_first {
-      @accept_priority[input] = (output + 1) % @ports
-      @grant_priority[output] = (input + 1) % @ports
+    chosen = granting.first() else continue
+    if is_first { @accept_priority[input] = (chosen + 1) % @ports }
+    for output in granting {
+      if @queues[input][output][0] != @queues[input][chosen][0] { continue }
+      sources[output] = input
+      if is_first { @grant_priority[output] = (input + 1) % @ports }
     }
   }
 
@@ -102,7 +104,11 @@ fn PlainSwitch.run_round(edit self, edit sources: [Int?], is_first: Bool) -> Boo
 }
 
 fn PlainSwitch.requests(self, input: Int, output: Int, sources: [Int?]) -> Bool {
-  sources[output] is none and not @queues[input][output].is_empty() and not sources.has(input)
+  if sources[output] is not none or @queues[input][output].is_empty() { return false }
+
+  // An input that's already paired can only offer the same cell again.
+  partner = sources.find(input) else return true
+  @queues[input][output][0] == @queues[input][partner][0]
 }
 
 fn PlainSwitch.in_turn(self, first: Int) -> List<Int> {

@@ -4,7 +4,7 @@ import ./audit { Audit }
 
 // With so few ports, generated packets often compete.
 type Small = Int where 1 <= it <= 4
-type Step = send(u8, u8, List<u8>) | tick
+type Step = send(u8, u8, List<u8>) | multicast(u8, u8, List<u8>, List<u8>) | tick
 
 test "any traffic on a small switch keeps the rules" (
   ports: Small,
@@ -16,7 +16,10 @@ test "any traffic on a small switch keeps the rules" (
     Audit.new(ports, cell_size, if limit is some(n) { :at_most(n) } else { :to_completion })
   for step in steps {
     match step {
-      :send(input, output, bytes) => audit.send(Int(input) % ports, Int(output) % ports, bytes)
+      :send(input, output, bytes) => audit.send(Int(input) % ports, [Int(output) % ports], bytes)
+      :multicast(input, output, others, bytes) => {
+        audit.send(Int(input) % ports, concat([[output], others]).map(n => Int(n) % ports), bytes)
+      }
       :tick => audit.tick()
     }
   }
@@ -29,11 +32,14 @@ test "heavy traffic keeps the rules" {
   set_time_limit(120s)
   ports = each(5, 33, 64)
   rounds: Rounds = each(:at_most(1), :at_most(2), :to_completion)
+  multicast_share = each(0.0, 0.3)
   var audit = Audit.new(ports, 4, rounds), rng = random.new(ports)
   for _ in 0..2 {
     for _ in 0..400 / ports {
       for input in 0..ports {
-        audit.send(input, rng.below(ports), rng.bytes(rng.below(13)))
+        fanout = if rng.chance(multicast_share) { 2 + rng.below(8) } else { 1 }
+        outputs = List.filled_by(fanout, _ => rng.below(ports))
+        audit.send(input, outputs, rng.bytes(rng.below(13)))
       }
 
       audit.tick()
