@@ -11,3 +11,7 @@
 4. Every packet reaches each of its outputs exactly once, with the bytes that were sent, and reaches no other output.
 5. No queue waits forever, however much other traffic there is.
 6. The waiting times that are reported are the ones that the packets had.
+
+## Other rules
+- An input accepts the grant whose turn it is. But if that one is for a multicast cell, and another grant is for an older multicast cell, it offers the older one, so that outputs that have fallen behind catch up. In first rounds it does so at most three times before its priority moves on.
+- An input that has accepted a multicast cell goes on requesting, in that tick's later rounds, the free outputs that need the same cell next.

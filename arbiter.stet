@@ -7,6 +7,10 @@ pub type RoundLimit = Int where it >= 1
 // How many rounds a tick may take. Rounds are complete when another would add nothing.
 pub type Rounds = to_completion | at_most(RoundLimit)
 
+// How many times an input may put off the output whose turn it is, to let others catch up.
+// In trials on 16 ports, 3 carried nearly as much multicast traffic as no limit did.
+const max_deferrals = 3
+
 // Which queues hold a cell. It's kept up to date as they change, so a tick doesn't scan them.
 pub type Requests {
   // For each output, the inputs that hold a cell for it.
@@ -22,7 +26,7 @@ pub type Requests {
 pub fn Requests.is_empty(self) -> Bool { @wanted.is_empty() }
 
 // Says which cell is next from an input to an output. Only a multicast cell has a serial number,
-// which is the same in each of its queues.
+// which is the same in each of its queues, and is lower for older cells.
 pub fn Requests.raise(edit self, input: Port, output: Port, serial: Int? = none) {
   @inputs_for[output].add(input)
   @wanted.add(output)
@@ -51,6 +55,18 @@ fn Requests.sharing(self, input: Port, output: Port, candidates: PortSet) -> Por
   outputs
 }
 
+// The output among `candidates` whose next multicast cell is the oldest, or `output` if none is
+// older than its own.
+fn Requests.furthest_behind(self, input: Port, output: Port, candidates: PortSet) -> Port {
+  var furthest = output
+  serials = @serials[input]
+  for other in @multicast[input].intersection(candidates).members() {
+    if serials[other] < serials[furthest] { furthest = other }
+  }
+
+  furthest
+}
+
 pub data Matching {
   // The outputs that take a cell.
   outputs: PortSet = no_ports,
@@ -64,6 +80,8 @@ pub data Matching {
 pub type Arbiter {
   grant_priority: [Port; max_ports] = [0; max_ports],
   accept_priority: [Port; max_ports] = [0; max_ports],
+  // For each input, the times that it has put off a turn since its priority last moved.
+  deferrals: [Size; max_ports] = [0; max_ports],
 }
 
 pub fn Requests.new() -> Requests { Requests { serials: List.filled(max_ports, [0; max_ports]) } }
@@ -102,9 +120,7 @@ pub fn Arbiter.match_ports(edit self, requests: Requests, rounds: Rounds) -> Mat
       var accepted = replace(edit grants[input], no_ports)
       if idle_inputs.has(input) {
         idle_inputs.remove(input)
-        chosen = accepted.first_from(@accept_priority[input])
-        if is_first_round { @accept_priority[input] = after(chosen) }
-
+        chosen = @choose(requests, input, accepted, is_first_round)
         if requests.multicast[input].has(chosen) {
           sharing = requests.sharing(input, chosen, open_outputs)
           for output in sharing.members() { on_offer[output].add(input) }
@@ -126,4 +142,32 @@ pub fn Arbiter.match_ports(edit self, requests: Requests, rounds: Rounds) -> Mat
   }
 
   matching
+}
+
+// Picks the grant whose cell an idle input will offer. That's the next in turn, except that a
+// multicast cell gives way to an older one. Without that, outputs that had once taken a cell in
+// different ticks would stay out of step, and every later cell would have to be offered twice.
+fn Arbiter.choose(
+  edit self,
+  requests: Requests,
+  input: Port,
+  grants: PortSet,
+  is_first_round: Bool,
+) -> Port {
+  in_turn = grants.first_from(@accept_priority[input])
+  if requests.multicast[input].has(in_turn) {
+    behind = requests.furthest_behind(input, in_turn, grants)
+    if not is_first_round { return behind }
+    if behind != in_turn and @deferrals[input] < max_deferrals {
+      @deferrals[input] += 1
+      return behind
+    }
+  }
+
+  if is_first_round {
+    @accept_priority[input] = after(in_turn)
+    @deferrals[input] = 0
+  }
+
+  in_turn
 }

@@ -2,7 +2,14 @@
 // of its own, and calls none of the package's code.
 import crossbar { Crossing, Delivery, Rounds, Tick }
 
-data Cell { packet: Int, index: Int, is_last: Bool, bytes: List<u8>, sent_at: Int }
+data Cell {
+  packet: Int,
+  index: Int,
+  is_last: Bool,
+  bytes: List<u8>,
+  sent_at: Int,
+  is_multicast: Bool,
+}
 
 pub type PlainSwitch {
   ports: Int,
@@ -15,6 +22,7 @@ pub type PlainSwitch {
   received: List<List<List<u8>>>,
   grant_priority: List<Int>,
   accept_priority: List<Int>,
+  deferrals: List<Int>,
 }
 
 pub fn PlainSwitch.new(ports: Int, cell_size: Int, rounds: Rounds) -> PlainSwitch {
@@ -28,6 +36,7 @@ pub fn PlainSwitch.new(ports: Int, cell_size: Int, rounds: Rounds) -> PlainSwitc
     received: List.filled(ports, List.filled(ports, List<u8>())),
     grant_priority: List.filled(ports, 0),
     accept_priority: List.filled(ports, 0),
+    deferrals: List.filled(ports, 0),
   }
 }
 
@@ -38,11 +47,12 @@ pub fn PlainSwitch.send(edit self, input: Int, outputs: [Int], bytes: [u8]) -> I
     pieces[pieces.size - 1].push(byte)
   }
 
+  is_multicast = Set.of(outputs).size > 1
   packet = @packets_sent
   @packets_sent += 1
   for index, piece in pieces {
     is_last = index == pieces.size - 1
-    cell = Cell { packet, index, is_last, bytes: piece, sent_at: @now }
+    cell = Cell { packet, index, is_last, bytes: piece, sent_at: @now, is_multicast }
     for output in Set.of(outputs) { @queues[input][output].push(cell) }
   }
 
@@ -91,10 +101,23 @@ fn PlainSwitch.run_round(edit self, edit sources: [Int?], is_first: Bool) -> Boo
 
   for input in 0..@ports {
     granting = @in_turn(@accept_priority[input]).filter(output => grants[output] == input)
-    chosen = granting.first() else continue
-    if is_first { @accept_priority[input] = (chosen + 1) % @ports }
+    in_turn = granting.first() else continue
+    cells = granting.map(output => @queues[input][output][0])
+    oldest = cells.filter(cell => cell.is_multicast).min_by(cell => (cell.packet, cell.index))
+    var offer = cells[0]
+    if oldest is some(older) and offer.is_multicast and (not is_first or @deferrals[input] < 3) {
+      offer = older
+    }
+
+    if is_first and offer == cells[0] {
+      @accept_priority[input] = (in_turn + 1) % @ports
+      @deferrals[input] = 0
+    } else if is_first {
+      @deferrals[input] += 1
+    }
+
     for output in granting {
-      if @queues[input][output][0] != @queues[input][chosen][0] { continue }
+      if @queues[input][output][0] != offer { continue }
       sources[output] = input
       if is_first { @grant_priority[output] = (input + 1) % @ports }
     }
