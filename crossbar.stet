@@ -9,6 +9,7 @@ pub module
 import ./arbiter { Arbiter, Requests }
 import ./port_set { Port, PortSet, max_ports, no_ports }
 import ./queue { Packet, Queue, cells_for }
+import ./waits
 
 // A switch has this many inputs, and as many outputs. Each side is numbered from 0.
 pub type PortCount = Int where 1 <= it <= max_ports
@@ -19,6 +20,11 @@ pub type CellSize = queue.CellSize
 // How many rounds a tick may take: `:to_completion`, or `:at_most(n)` for an n of at least 1.
 pub type Rounds = arbiter.Rounds
 pub type RoundLimit = arbiter.RoundLimit
+
+// Exact statistics of waiting times. A switch keeps one for all of its deliveries. For a single
+// output or flow, make your own with `Waits.new()`, and `record` each delivery's wait.
+pub type Waits = waits.Waits
+pub type Percent = waits.Percent
 
 pub type Problem = no_such_input(Int) | no_such_output(Int) | no_outputs
 
@@ -71,6 +77,8 @@ pub type Switch {
   pub readonly rounds: Rounds,
   // The ticks so far.
   pub readonly now: Int,
+  // The waits of the deliveries so far. A multicast packet counts once for each output.
+  pub readonly waits: Waits,
   packets_sent: Int,
   multicast_cells_sent: Int,
   // One for each pair of ports, at `queue_index`.
@@ -89,6 +97,7 @@ pub fn Switch.new(
     cell_size,
     rounds,
     now: 0,
+    waits: Waits.new(),
     packets_sent: 0,
     multicast_cells_sent: 0,
     queues: List.filled_by(ports * ports, _ => Queue.new()),
@@ -156,6 +165,7 @@ pub fn Switch.tick(edit self) -> ignorable Tick {
 
     Packet { id, bytes, cells, sent_at, .. } = take moved.arrival else continue
     wait = @now - sent_at - cells
+    @waits.record(wait)
     tick.deliveries.push(Delivery { input, output, packet: id, bytes, cells, sent_at, wait })
   }
 
@@ -170,6 +180,10 @@ pub fn Switch.queued_cells(self, input: Int, output: Int) -> Int fails Problem {
 
 // Whether everything that was sent has been delivered.
 pub fn Switch.is_empty(self) -> Bool { @requests.is_empty() }
+
+// Forgets the waits so far, as after a warm-up. Packets that are still queued keep their whole
+// wait.
+pub fn Switch.reset_waits(edit self) { @waits = Waits.new() }
 
 fn Switch.input_port(self, input: Int) -> Port {
   if not (0 <= input < @ports) { fail Problem.no_such_input(input) }

@@ -112,3 +112,14 @@ test "multicast and other packets keep their order" {
   arrivals = switch.drain().filter(delivery => delivery.output == 1)
   expect arrivals.map(delivery => delivery.bytes.utf8_lossy()) == ["before", "both", "x"]
 }
+
+test "the switch reports its waits, and can forget a warm-up" {
+  var switch = Switch.new(4)
+  for input in 0..4 { switch.send(input, 0, "x") }
+  switch.tick()
+  switch.tick()
+  expect switch.waits.histogram() == [(0, 1), (1, 1)]
+  switch.reset_waits()
+  _ = switch.drain()
+  expect switch.waits.count == 2 and switch.waits.mean() == 2.5 and switch.waits.longest() == 3
+}

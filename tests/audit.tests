@@ -11,6 +11,8 @@ pub type Audit {
   plain: PlainSwitch,
   // By input and output, oldest first. A pair with nothing owed has no entry.
   owed: Map<(Int, Int), List<Owed>>,
+  // How many deliveries have had each wait.
+  waits: Map<Int, Int>,
 }
 
 pub fn Audit.new(ports: Int, cell_size: Int, rounds: Rounds) -> Audit {
@@ -18,6 +20,7 @@ pub fn Audit.new(ports: Int, cell_size: Int, rounds: Rounds) -> Audit {
     switch: Switch.new(ports, cell_size, rounds),
     plain: PlainSwitch.new(ports, cell_size, rounds),
     owed: Map(),
+    waits: Map(),
   }
 }
 
@@ -46,6 +49,7 @@ pub fn Audit.tick(edit self) {
 // Ticks until every packet has arrived.
 pub fn Audit.drain(edit self) {
   while not @owed.is_empty() { @tick() }
+  expect Map.of_pairs(@switch.waits.histogram()) == @waits
 }
 
 fn expect_one_cell_per_port(tick: Tick) {
@@ -86,6 +90,7 @@ fn Audit.settle(edit self, tick: Tick) {
     expect (delivery.input, delivery.output) == pair and delivery.packet == owed.packet
     expect delivery.bytes == owed.bytes
     expect delivery.cells == owed.crossed and delivery.wait == owed.waited
+    @waits.increment(owed.waited)
   }
 
   expect tick.deliveries.size == arrivals
