@@ -8,7 +8,7 @@ pub module
 
 import ./arbiter { Arbiter, Requests }
 import ./port_set { Port, PortSet, max_ports, no_ports }
-import ./queue { Packet, Queue, cells_for }
+import ./queue { Arrival, Multicast, Packet, Queue, cells_for }
 import ./waits
 
 // A switch has this many inputs, and as many outputs. Each side is numbered from 0.
@@ -128,20 +128,31 @@ fn Switch.enqueue(edit self, input: Port, outputs: PortSet, bytes: [u8]) -> Int 
   id = @packets_sent
   @packets_sent += 1
   cells = cells_for(bytes.size, @cell_size)
-  var first_serial: Int? = none
-  if outputs.count() > 1 {
-    first_serial = @multicast_cells_sent
-    @multicast_cells_sent += cells
+  if outputs.count() == 1 {
+    @push(input, outputs.first_from(0), Packet {
+      id,
+      contents: :unicast(bytes),
+      cells,
+      sent_at: @now,
+    })
+
+    return id
   }
 
-  packet = Frozen.of(Packet { id, bytes, cells, sent_at: @now, first_serial })
+  multicast = Multicast { bytes: Frozen.of(copy bytes), first_serial: @multicast_cells_sent }
+  @multicast_cells_sent += cells
   for output in outputs.members() {
-    edit queue = @queues[queue_index(@ports, input, output)]
-    if queue.cells == 0 { @requests.raise(input, output, first_serial) }
-    queue.push(packet)
+    @push(input, output, Packet { id, contents: :multicast(multicast), cells, sent_at: @now })
   }
 
   id
+}
+
+fn Switch.push(edit self, input: Port, output: Port, take packet: Packet) {
+  edit queue = @queues[queue_index(@ports, input, output)]
+  was_empty = queue.cells == 0
+  queue.push(packet)
+  if was_empty { @requests.raise(input, output, queue.next_serial()) }
 }
 
 // Pairs inputs with outputs, and moves a cell across each pair.
@@ -163,10 +174,19 @@ pub fn Switch.tick(edit self) -> ignorable Tick {
 
     tick.crossings.push(Crossing { input, output, packet: moved.packet, cell: moved.cell })
 
-    Packet { id, bytes, cells, sent_at, .. } = take moved.arrival else continue
+    Arrival { bytes, sent_at } = take moved.arrival else continue
+    cells = moved.cell + 1
     wait = @now - sent_at - cells
     @waits.record(wait)
-    tick.deliveries.push(Delivery { input, output, packet: id, bytes, cells, sent_at, wait })
+    tick.deliveries.push(Delivery {
+      input,
+      output,
+      packet: moved.packet,
+      bytes,
+      cells,
+      sent_at,
+      wait,
+    })
   }
 
   tick

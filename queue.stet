@@ -3,13 +3,18 @@
 
 pub type CellSize = Int where it >= 1
 
-pub data Packet {
-  id: Int,
-  bytes: List<u8>,
-  cells: Size,
-  sent_at: Int,
-  // The serial number of a multicast packet's first cell. Its other cells have the next ones.
-  first_serial: Int? = none,
+pub data Packet { id: Int, contents: Contents, cells: Size, sent_at: Int }
+
+// A multicast packet is in the queue for each of its outputs, but its bytes are stored once. Its
+// cells are numbered in order from `first_serial`.
+pub type Contents = unicast(List<u8>) | multicast(Multicast)
+pub data Multicast { bytes: Frozen<List<u8>>, first_serial: Int }
+
+fn Contents.bytes(self) -> [u8] {
+  match self {
+    :unicast(bytes) => bytes
+    :multicast(multicast) => multicast.bytes.value
+  }
 }
 
 // A last cell that isn't full takes as long to cross as any other, and an empty packet needs one
@@ -22,8 +27,7 @@ pub fn cells_for(bytes: Size, cell_size: CellSize) -> Size {
 }
 
 pub type Queue {
-  // A multicast packet is stored once, and is in the queue for each of its outputs.
-  packets: Deque<Frozen<Packet>>,
+  packets: Deque<Packet>,
   // The cells that have yet to cross, in all of those packets.
   pub readonly cells: Size,
   // How many of the first packet's cells have crossed, and the bytes that they carried.
@@ -35,41 +39,45 @@ pub fn Queue.new() -> Queue {
   Queue { packets: Deque(), cells: 0, crossed: 0, received: [] }
 }
 
-pub fn Queue.push(edit self, take packet: Frozen<Packet>) {
+pub fn Queue.push(edit self, take packet: Packet) {
   @cells += packet.cells
   @packets.push_back(packet)
 }
 
 // The serial number of the next cell to cross, if that's part of a multicast packet.
-pub fn Queue.next_serial(self) -> Int? { (try @packets.first()?.first_serial) + @crossed }
+pub fn Queue.next_serial(self) -> Int? {
+  :multicast(multicast) = (try @packets.first()).contents else return none
+  multicast.first_serial + @crossed
+}
 
 pub data Moved {
   packet: Int,
   // The cell's position in its packet.
   cell: Size,
   // Only a packet's last cell has this.
-  arrival: Packet?,
+  arrival: Arrival?,
 }
+
+pub data Arrival { bytes: List<u8>, sent_at: Int }
 
 // Carries the first cell across to the output.
 pub fn Queue.move_cell(edit self, cell_size: CellSize) -> Moved {
-  packet = @packets.first() else panic("an empty queue was matched")
-  cell = @crossed
-  start = @received.size
-  if cell == 0 { @received.reserve_exact(packet.bytes.size) }
-  @received.extend(packet.bytes[start..].first_items(cell_size))
+  edit packet = @packets.first() else panic("an empty queue was matched")
+  (id, sent_at, cell) = (packet.id, packet.sent_at, @crossed)
   @cells -= 1
   @crossed += 1
-  if @crossed < packet.cells { return Moved { packet: packet.id, cell, arrival: none } }
 
-  arrival = Packet {
-    id: packet.id,
-    bytes: @received.take(),
-    cells: packet.cells,
-    sent_at: packet.sent_at,
+  if edit packet.contents is :unicast(bytes) and bytes.size <= cell_size {
+    // The cell is the whole packet, and no other output needs it, so it's moved and not copied.
+    swap(edit @received, edit bytes)
+  } else {
+    bytes = packet.contents.bytes()
+    if cell == 0 { @received.reserve_exact(bytes.size) }
+    @received.extend(bytes[@received.size..].first_items(cell_size))
   }
 
+  if @crossed < packet.cells { return Moved { packet: id, cell, arrival: none } }
   @crossed = 0
   @packets.pop_front()
-  Moved { packet: arrival.id, cell, arrival }
+  Moved { packet: id, cell, arrival: Arrival { bytes: @received.take(), sent_at } }
 }

@@ -4,21 +4,28 @@ expect cells_for(1500, Int.max_value()) == 1
 type SmallCell = Int where 1 <= it <= 5
 
 test "packets come out whole, in order, with their last cells" (
-  contents: List<List<u8>>,
+  packets: List<(List<u8>, Bool)>,
   cell_size: SmallCell,
 ) {
-  packets = List.filled_by(contents.size, id => {
-    Packet { id, bytes: contents[id], cells: cells_for(contents[id].size, cell_size), sent_at: 7 }
-  })
-
   var queue = Queue.new()
-  for packet in packets { queue.push(Frozen.of(packet)) }
-  expect queue.cells == packets.sum(packet => packet.cells)
+  for id, (bytes, is_multicast) in packets {
+    contents: Contents = if is_multicast {
+      :multicast(Multicast { bytes: Frozen.of(bytes), first_serial: 100 * id })
+    } else {
+      :unicast(bytes)
+    }
 
-  for packet in packets {
-    for cell in 0..packet.cells {
-      arrival: Packet? = if cell == packet.cells - 1 { packet } else { none }
-      expect queue.move_cell(cell_size) == Moved { packet: packet.id, cell, arrival }
+    queue.push(Packet { id, contents, cells: cells_for(bytes.size, cell_size), sent_at: 7 })
+  }
+
+  expect queue.cells == packets.sum(packet => cells_for(packet.0.size, cell_size))
+
+  for id, (bytes, is_multicast) in packets {
+    cells = cells_for(bytes.size, cell_size)
+    for cell in 0..cells {
+      expect queue.next_serial() == if is_multicast { some(100 * id + cell) } else { none }
+      arrival: Arrival? = if cell == cells - 1 { Arrival { bytes, sent_at: 7 } } else { none }
+      expect queue.move_cell(cell_size) == Moved { packet: id, cell, arrival }
     }
   }
 
