@@ -44,17 +44,6 @@ pub fn Requests.withdraw(edit self, input: Port, output: Port) {
   if @inputs_for[output].is_empty() { @wanted.remove(output) }
 }
 
-// The outputs among `candidates` whose next cell from the input is the same as this output's.
-fn Requests.sharing(self, input: Port, output: Port, candidates: PortSet) -> PortSet {
-  var outputs = no_ports
-  serials = @serials[input]
-  for other in @multicast[input].intersection(candidates).members() {
-    if serials[other] == serials[output] { outputs.add(other) }
-  }
-
-  outputs
-}
-
 // The output among `candidates` whose next multicast cell is the oldest, or `output` if none is
 // older than its own.
 fn Requests.furthest_behind(self, input: Port, output: Port, candidates: PortSet) -> Port {
@@ -89,59 +78,45 @@ pub fn Requests.new() -> Requests { Requests { serials: List.filled(max_ports, [
 pub fn Arbiter.new() -> Arbiter { Arbiter {} }
 
 pub fn Arbiter.match_ports(edit self, requests: Requests, rounds: Rounds) -> Matching {
-  var matching = Matching {}, grants = [no_ports; max_ports]
-  var idle_inputs = PortSet.below(max_ports), open_outputs = requests.wanted
-
-  // For each output, the busy inputs that are offering just the cell that it needs next.
-  var on_offer = [no_ports; max_ports]
-
-  while rounds is not :at_most(limit) or matching.rounds < limit {
-    // Request and grant. An output that gets no request now won't get one in a later round.
-    var granted_inputs = no_ports
-    for output in open_outputs.members() {
-      requesters = requests.inputs_for[output].intersection(idle_inputs).union(on_offer[output])
-      if requesters.is_empty() {
-        open_outputs.remove(output)
-        continue
-      }
-
-      input = requesters.first_from(@grant_priority[output])
-      grants[input].add(output)
-      granted_inputs.add(input)
-    }
-
+  var pairing = Pairing { open_outputs: requests.wanted }
+  while rounds is not :at_most(limit) or pairing.matching.rounds < limit {
+    granted_inputs = pairing.grant(requests, @grant_priority)
     if granted_inputs.is_empty() { break }
 
-    // Accept. Priorities move only in the first round. Otherwise a pair that's made late could
-    // move one past a queue that's waiting for its turn, every time.
-    is_first_round = matching.rounds == 0
-    for input in granted_inputs.members() {
-      // A busy input requested only for the cell that it's offering, so it accepts every grant.
-      var accepted = replace(edit grants[input], no_ports)
-      if idle_inputs.has(input) {
-        idle_inputs.remove(input)
-        chosen = @choose(requests, input, accepted, is_first_round)
-        if requests.multicast[input].has(chosen) {
-          sharing = requests.sharing(input, chosen, open_outputs)
-          for output in sharing.members() { on_offer[output].add(input) }
-          accepted = accepted.intersection(sharing)
-        } else {
-          accepted = PortSet.only(chosen)
-        }
-      }
+    is_first_round = pairing.matching.rounds == 0
+    for input in granted_inputs.members() { @accept(edit pairing, requests, input, is_first_round) }
 
-      for output in accepted.members() {
-        open_outputs.remove(output)
-        matching.outputs.add(output)
-        matching.source[output] = input
-        if is_first_round { @grant_priority[output] = after(input) }
-      }
-    }
-
-    matching.rounds += 1
+    // Priorities move only in the first round. Otherwise a pair that's made late could move one
+    // past a queue that's waiting for its turn, every time.
+    if is_first_round { @move_grant_priorities(pairing.matching) }
+    pairing.matching.rounds += 1
   }
 
-  matching
+  pairing.matching
+}
+
+fn Arbiter.move_grant_priorities(edit self, matching: Matching) {
+  for output in matching.outputs.members() {
+    @grant_priority[output] = after(matching.source[output])
+  }
+}
+
+// An idle input chooses a cell to offer. Any input then accepts each grant that's for its cell.
+fn Arbiter.accept(
+  edit self,
+  edit pairing: Pairing,
+  requests: Requests,
+  input: Port,
+  is_first_round: Bool,
+) {
+  grants = replace(edit pairing.grants[input], no_ports)
+  if pairing.idle_inputs.has(input) {
+    pairing.offer(requests, input, @choose(requests, input, grants, is_first_round))
+  }
+
+  for output in grants.intersection(requests.multicast[input]).members() {
+    if pairing.on_offer[output].has(input) { pairing.connect(input, output) }
+  }
 }
 
 // Picks the grant whose cell an idle input will offer. That's the next in turn, except that a
@@ -170,4 +145,53 @@ fn Arbiter.choose(
   }
 
   in_turn
+}
+
+// A matching that's being built.
+type Pairing {
+  matching: Matching = Matching {},
+  idle_inputs: PortSet = PortSet.below(max_ports),
+  // The idle outputs that may still get a request.
+  open_outputs: PortSet,
+  // For each input, the grants that it has yet to answer.
+  grants: [PortSet; max_ports] = [no_ports; max_ports],
+  // For each output, the busy inputs that are offering just the cell that it needs next.
+  on_offer: [PortSet; max_ports] = [no_ports; max_ports],
+}
+
+// Each open output grants one of the inputs that request it. Returns the inputs that got a grant.
+fn Pairing.grant(edit self, requests: Requests, priority: [Port; max_ports]) -> PortSet {
+  var granted_inputs = no_ports
+  for output in @open_outputs.members() {
+    requesters = requests.inputs_for[output].intersection(@idle_inputs.union(@on_offer[output]))
+    if requesters.is_empty() {
+      // It won't get a request in a later round either.
+      @open_outputs.remove(output)
+      continue
+    }
+
+    input = requesters.first_from(priority[output])
+    @grants[input].add(output)
+    granted_inputs.add(input)
+  }
+
+  granted_inputs
+}
+
+// Gives an output an idle input's cell, and puts that on offer to the others that need it next.
+fn Pairing.offer(edit self, requests: Requests, input: Port, output: Port) {
+  @idle_inputs.remove(input)
+  @connect(input, output)
+  if not requests.multicast[input].has(output) { return }
+
+  serials = requests.serials[input]
+  for other in requests.multicast[input].intersection(@open_outputs).members() {
+    if serials[other] == serials[output] { @on_offer[other].add(input) }
+  }
+}
+
+fn Pairing.connect(edit self, input: Port, output: Port) {
+  @open_outputs.remove(output)
+  @matching.outputs.add(output)
+  @matching.source[output] = input
 }
