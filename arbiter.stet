@@ -1,5 +1,8 @@
 // Pairs inputs with outputs, by rounds of request, grant and accept. This is McKeown's iSLIP,
 // extended to multicast: several outputs may take the one cell that an input offers.
+
+part proofs/arbiter
+
 import ./port_set { Port, PortSet, after, max_ports, no_ports }
 
 pub type RoundLimit = Int where it >= 1
@@ -21,6 +24,19 @@ pub type Requests {
   multicast: [PortSet; max_ports] = [no_ports; max_ports],
   // The serial numbers of those cells, by input and then by output.
   serials: List<[Int; max_ports]>,
+} where serials.size == max_ports
+  claim every input: Port, output: Port {
+    if @has(input, output) { @wanted.has(output) }
+  }
+
+pub spec fn Requests.has(self, input: Port, output: Port) -> Bool { @inputs_for[output].has(input) }
+
+// Whether one cell is next from the input to both outputs.
+pub spec fn Requests.same_cell(self, input: Port, a: Port, b: Port) -> Bool {
+  a == b
+    or (@multicast[input].has(a)
+      and @multicast[input].has(b)
+      and @serials[input][a] == @serials[input][b])
 }
 
 pub fn Requests.is_empty(self) -> Bool { @wanted.is_empty() }
@@ -47,9 +63,17 @@ pub fn Requests.withdraw(edit self, input: Port, output: Port) {
 // The output among `candidates` whose next multicast cell is the oldest, or `output` if none is
 // older than its own.
 fn Requests.furthest_behind(self, input: Port, output: Port, candidates: PortSet) -> Port {
+  claim result == output or candidates.has(result)
+
   var furthest = output
   serials = @serials[input]
   for other in @multicast[input].intersection(candidates).members() {
+    invariant every port: Port {
+      if _rest.left.has(port) { candidates.has(port) }
+    }
+
+    invariant furthest == output or candidates.has(furthest)
+
     if serials[other] < serials[furthest] { furthest = other }
   }
 
@@ -65,6 +89,14 @@ pub data Matching {
   rounds: Size = 0,
 }
 
+pub spec fn Matching.pairs_up(self, input: Port, output: Port) -> Bool {
+  @outputs.has(output) and @source[output] == input
+}
+
+pub spec fn Matching.uses_input(self, input: Port) -> Bool {
+  any output: Port { @pairs_up(input, output) }
+}
+
 // Each port's priority is the port on the other side that it favors next.
 pub type Arbiter {
   grant_priority: [Port; max_ports] = [0; max_ports],
@@ -78,13 +110,36 @@ pub fn Requests.new() -> Requests { Requests { serials: List.filled(max_ports, [
 pub fn Arbiter.new() -> Arbiter { Arbiter {} }
 
 pub fn Arbiter.match_ports(edit self, requests: Requests, rounds: Rounds) -> Matching {
+  // An output takes a cell only from an input that holds one for it.
+  claim every input: Port, output: Port {
+    if result.pairs_up(input, output) { requests.has(input, output) }
+  }
+
+  // An input offers at most one cell.
+  claim every input: Port, a: Port, b: Port {
+    if result.pairs_up(input, a) and result.pairs_up(input, b) { requests.same_cell(input, a, b) }
+  }
+
+  // After complete rounds, no idle input holds a cell for an idle output.
+  claim if rounds is :to_completion {
+    every input: Port, output: Port {
+      if requests.has(input, output) { result.uses_input(input) or result.outputs.has(output) }
+    }
+  }
+
   var pairing = Pairing { open_outputs: requests.wanted }
   while rounds is not :at_most(limit) or pairing.matching.rounds < limit {
+    invariant pairing.is_sound(requests) and pairing.grants_are_for(requests, no_ports)
+
     granted_inputs = pairing.grant(requests, @grant_priority)
     if granted_inputs.is_empty() { break }
 
     is_first_round = pairing.matching.rounds == 0
-    for input in granted_inputs.members() { @accept(edit pairing, requests, input, is_first_round) }
+    for input in granted_inputs.members() {
+      invariant pairing.is_sound(requests) and pairing.grants_are_for(requests, _rest.left)
+
+      @accept(edit pairing, requests, input, is_first_round)
+    }
 
     // Priorities move only in the first round. Otherwise a pair that's made late could move one
     // past a queue that's waiting for its turn, every time.
@@ -109,12 +164,28 @@ fn Arbiter.accept(
   input: Port,
   is_first_round: Bool,
 ) {
+  proved require pairing.is_sound(requests)
+    and pairing.grants_are_for(requests, PortSet.below(max_ports))
+  claim pairing.is_sound(requests) and pairing.grants_are_for(requests, PortSet.below(max_ports))
+  claim every other: Port {
+    pairing.grants[other] == if other == input { no_ports } else { (old pairing).grants[other] }
+  }
+
   grants = replace(edit pairing.grants[input], no_ports)
   if pairing.idle_inputs.has(input) {
     pairing.offer(requests, input, @choose(requests, input, grants, is_first_round))
   }
 
   for output in grants.intersection(requests.multicast[input]).members() {
+    invariant pairing.is_sound(requests)
+      and pairing.grants_are_for(requests, PortSet.below(max_ports))
+    invariant every port: Port {
+      if _rest.left.has(port) {
+        grants.has(port)
+          and (pairing.open_outputs.has(port) or pairing.matching.pairs_up(input, port))
+      }
+    }
+
     if pairing.on_offer[output].has(input) { pairing.connect(input, output) }
   }
 }
@@ -129,6 +200,9 @@ fn Arbiter.choose(
   grants: PortSet,
   is_first_round: Bool,
 ) -> Port {
+  require not grants.is_empty()
+  claim grants.has(result)
+
   in_turn = grants.first_from(@accept_priority[input])
   if requests.multicast[input].has(in_turn) {
     behind = requests.furthest_behind(input, in_turn, grants)
@@ -161,8 +235,21 @@ type Pairing {
 
 // Each open output grants one of the inputs that request it. Returns the inputs that got a grant.
 fn Pairing.grant(edit self, requests: Requests, priority: [Port; max_ports]) -> PortSet {
+  proved require @is_sound(requests) and @grants_are_for(requests, no_ports)
+  claim @is_sound(requests) and @grants_are_for(requests, result)
+  claim if result.is_empty() { @open_outputs.is_empty() }
+
   var granted_inputs = no_ports
   for output in @open_outputs.members() {
+    invariant @is_sound(requests) and @grants_are_for(requests, granted_inputs)
+    invariant every input: Port, port: Port {
+      if _rest.left.has(port) { @open_outputs.has(port) and not @grants[input].has(port) }
+    }
+
+    invariant every port: Port {
+      if granted_inputs.is_empty() and @open_outputs.has(port) { _rest.left.has(port) }
+    }
+
     requesters = requests.inputs_for[output].intersection(@idle_inputs.union(@on_offer[output]))
     if requesters.is_empty() {
       // It won't get a request in a later round either.
@@ -180,12 +267,24 @@ fn Pairing.grant(edit self, requests: Requests, priority: [Port; max_ports]) -> 
 
 // Gives an output an idle input's cell, and puts that on offer to the others that need it next.
 fn Pairing.offer(edit self, requests: Requests, input: Port, output: Port) {
+  proved require @is_sound(requests) and @idle_inputs.has(input)
+  proved require @open_outputs.has(output) and requests.has(input, output)
+  claim @is_sound(requests) and @matching.pairs_up(input, output)
+  claim every port: Port {
+    @open_outputs.has(port) == (port != output and (old self).open_outputs.has(port))
+  }
+
   @idle_inputs.remove(input)
   @connect(input, output)
   if not requests.multicast[input].has(output) { return }
 
   serials = requests.serials[input]
   for other in requests.multicast[input].intersection(@open_outputs).members() {
+    invariant @is_sound(requests)
+    invariant every port: Port {
+      if _rest.left.has(port) { requests.multicast[input].has(port) }
+    }
+
     if serials[other] == serials[output] { @on_offer[other].add(input) }
   }
 }

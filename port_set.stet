@@ -26,7 +26,11 @@ pub fn PortSet.below(count: Int) -> PortSet {
 
 pub fn PortSet.has(self, port: Port) -> Bool { (@bits >> port) & 1 == 1 }
 
-pub fn PortSet.is_empty(self) -> Bool { @bits == 0 }
+pub fn PortSet.is_empty(self) -> Bool {
+  claim result == every port: Port { not @has(port) } by bits
+
+  @bits == 0
+}
 
 pub fn PortSet.count(self) -> Int { @bits.count_ones() }
 
@@ -69,7 +73,7 @@ pub fn PortSet.first_from(self, start: Port) -> Port {
 // The members, in rising order. It keeps its own word, so a loop may change the set.
 pub fn PortSet.members(self) -> Members { Members { left: self } }
 
-pub type Members { left: PortSet }
+pub type Members { pub readonly left: PortSet }
 
 pub Members is Iterator {
   fn next(edit self) -> Port? {
