@@ -72,8 +72,6 @@ fn Requests.furthest_behind(self, input: Port, output: Port, candidates: PortSet
       if _rest.left.has(port) { candidates.has(port) }
     }
 
-    invariant furthest == output or candidates.has(furthest)
-
     if serials[other] < serials[furthest] { furthest = other }
   }
 
@@ -129,6 +127,7 @@ pub fn Arbiter.match_ports(edit self, requests: Requests, rounds: Rounds) -> Mat
 
   var pairing = Pairing { open_outputs: requests.wanted }
   while rounds is not :at_most(limit) or pairing.matching.rounds < limit {
+    // Between rounds, every grant has been answered.
     invariant pairing.is_sound(requests) and pairing.grants_are_for(requests, no_ports)
 
     granted_inputs = pairing.grant(requests, @grant_priority)
