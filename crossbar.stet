@@ -114,7 +114,7 @@ pub fn Switch.send(edit self, input: Int, output: Int, bytes: [u8]) -> ignorable
 }
 
 // Like `send`, for a packet that goes to several outputs. Each gets one copy, even if it's listed
-// twice. Outputs that are free together take a cell in the same tick, and the rest take it later.
+// twice. Outputs that are ready for a cell take it in the same tick, and the rest take it later.
 pub fn Switch.multicast(edit self, input: Int, outputs: [Int], bytes: [u8]) -> ignorable Int
     fails Problem {
   from = @input_port(input)
