@@ -14,6 +14,13 @@ pub type Rounds = to_completion | at_most(RoundLimit)
 // In trials on 16 ports, 3 carried nearly as much multicast traffic as no limit did.
 const max_deferrals = 3
 
+// The next cell of a queue's first packet, which has `cells` in all.
+pub data Head { packet: Int = 0, cell: Int = 0, cells: Int = 0 }
+
+fn Head.is_same_cell(self, other: Head) -> Bool { @packet == other.packet and @cell == other.cell }
+
+fn Head.is_older(self, other: Head) -> Bool { (@packet, @cell) < (other.packet, other.cell) }
+
 // Which queues hold a cell. It's kept up to date as they change, so a tick doesn't scan them.
 pub type Requests {
   // For each output, the inputs that hold a cell for it.
@@ -22,9 +29,9 @@ pub type Requests {
   wanted: PortSet = no_ports,
   // For each input, the outputs whose next cell is part of a multicast packet.
   multicast: [PortSet; max_ports] = [no_ports; max_ports],
-  // The serial numbers of those cells, by input and then by output.
-  serials: List<[Int; max_ports]>,
-} where serials.size == max_ports
+  // Each queue's next cell, by input and then by output.
+  heads: List<[Head; max_ports]>,
+}
   claim every input: Port, output: Port {
     if @has(input, output) { @wanted.has(output) }
   }
@@ -36,22 +43,36 @@ pub spec fn Requests.same_cell(self, input: Port, a: Port, b: Port) -> Bool {
   a == b
     or (@multicast[input].has(a)
       and @multicast[input].has(b)
-      and @serials[input][a] == @serials[input][b])
+      and @heads[input][a].is_same_cell(@heads[input][b]))
 }
 
 pub fn Requests.is_empty(self) -> Bool { @wanted.is_empty() }
 
-// Says which cell is next from an input to an output. Only a multicast cell has a serial number,
-// which is the same in each of its queues, and is lower for older cells.
-pub fn Requests.raise(edit self, input: Port, output: Port, serial: Int? = none) {
+// Says which packet is next from an input to an output. Older packets have lower numbers.
+pub fn Requests.raise(
+  edit self,
+  input: Port,
+  output: Port,
+  packet: Int = 0,
+  cells: Int = 1,
+  is_multicast: Bool = false,
+) {
   @inputs_for[output].add(input)
   @wanted.add(output)
-  if serial is some(number) {
-    @multicast[input].add(output)
-    @serials[input][output] = number
-  } else {
-    @multicast[input].remove(output)
-  }
+  @heads[input][output] = Head { packet, cells }
+  if is_multicast { @multicast[input].add(output) } else { @multicast[input].remove(output) }
+}
+
+// Moves on to the packet's next cell, and returns the one that was next.
+pub fn Requests.advance(edit self, input: Port, output: Port) -> Head {
+  edit head = @heads[input][output]
+  head.cell += 1
+  Head { ..head, cell: head.cell - 1 }
+}
+
+// How many cells of a queue's first packet have crossed.
+pub fn Requests.crossed(self, input: Port, output: Port) -> Int {
+  if @inputs_for[output].has(input) { @heads[input][output].cell } else { 0 }
 }
 
 pub fn Requests.withdraw(edit self, input: Port, output: Port) {
@@ -66,13 +87,13 @@ fn Requests.furthest_behind(self, input: Port, output: Port, candidates: PortSet
   claim result == output or candidates.has(result)
 
   var furthest = output
-  serials = @serials[input]
+  heads = @heads[input]
   for other in @multicast[input].intersection(candidates).members() {
     invariant every port: Port {
       if _rest.left.has(port) { candidates.has(port) }
     }
 
-    if serials[other] < serials[furthest] { furthest = other }
+    if heads[other].is_older(heads[furthest]) { furthest = other }
   }
 
   furthest
@@ -103,7 +124,9 @@ pub type Arbiter {
   deferrals: [Size; max_ports] = [0; max_ports],
 }
 
-pub fn Requests.new() -> Requests { Requests { serials: List.filled(max_ports, [0; max_ports]) } }
+pub fn Requests.new(ports: Size = max_ports) -> Requests {
+  Requests { heads: List.filled(ports, [Head {}; max_ports]) }
+}
 
 pub fn Arbiter.new() -> Arbiter { Arbiter {} }
 
@@ -277,14 +300,14 @@ fn Pairing.offer(edit self, requests: Requests, input: Port, output: Port) {
   @connect(input, output)
   if not requests.multicast[input].has(output) { return }
 
-  serials = requests.serials[input]
+  heads = requests.heads[input]
   for other in requests.multicast[input].intersection(@open_outputs).members() {
     invariant @is_sound(requests)
     invariant every port: Port {
       if _rest.left.has(port) { requests.multicast[input].has(port) }
     }
 
-    if serials[other] == serials[output] { @on_offer[other].add(input) }
+    if heads[other].is_same_cell(heads[output]) { @on_offer[other].add(input) }
   }
 }
 

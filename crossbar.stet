@@ -6,9 +6,9 @@
 
 pub module
 
-import ./arbiter { Arbiter, Requests }
+import ./arbiter { Arbiter, Head, Requests }
 import ./port_set { Port, PortSet, max_ports, no_ports }
-import ./queue { Arrival, Multicast, Packet, Queue, cells_for }
+import ./queue { Contents, Packet, Queues, cells_for }
 import ./waits
 
 // A switch has this many inputs, and as many outputs. Each side is numbered from 0.
@@ -80,9 +80,7 @@ pub type Switch {
   // The waits of the deliveries so far. A multicast packet counts once for each output.
   pub readonly waits: Waits,
   packets_sent: Int,
-  multicast_cells_sent: Int,
-  // One for each pair of ports, at `queue_index`.
-  queues: List<Queue>,
+  queues: Queues,
   requests: Requests,
   arbiter: Arbiter,
 }
@@ -99,9 +97,8 @@ pub fn Switch.new(
     now: 0,
     waits: Waits.new(),
     packets_sent: 0,
-    multicast_cells_sent: 0,
-    queues: List.filled_by(ports * ports, _ => Queue.new()),
-    requests: Requests.new(),
+    queues: Queues.new(ports),
+    requests: Requests.new(ports),
     arbiter: Arbiter.new(),
   }
 }
@@ -110,7 +107,10 @@ pub fn Switch.new(
 // Its first cell can cross in the next tick.
 pub fn Switch.send(edit self, input: Int, output: Int, bytes: [u8]) -> ignorable Int fails Problem {
   from = @input_port(input)
-  @enqueue(from, PortSet.only(@output_port(output)), bytes)
+  to = @output_port(output)
+  packet = @new_packet(bytes.size, :unicast(bytes))
+  @push(from, to, packet)
+  @packets_sent - 1
 }
 
 // Like `send`, for a packet that goes to several outputs. Each gets one copy, even if it's listed
@@ -121,38 +121,24 @@ pub fn Switch.multicast(edit self, input: Int, outputs: [Int], bytes: [u8]) -> i
   var to = no_ports
   for output in outputs { to.add(@output_port(output)) }
   if to.is_empty() { fail :no_outputs }
-  @enqueue(from, to, bytes)
+  if to.count() == 1 { return @send(input, outputs[0], bytes) }
+
+  packet = @new_packet(bytes.size, :multicast(Frozen.of(copy bytes)))
+  for output in to.members() { @push(from, output, packet) }
+  packet.id
 }
 
-fn Switch.enqueue(edit self, input: Port, outputs: PortSet, bytes: [u8]) -> Int {
-  id = @packets_sent
+inline fn Switch.new_packet(edit self, size: Size, take contents: Contents) -> Packet {
   @packets_sent += 1
-  cells = cells_for(bytes.size, @cell_size)
-  if outputs.count() == 1 {
-    @push(input, outputs.first_from(0), Packet {
-      id,
-      contents: :unicast(bytes),
-      cells,
-      sent_at: @now,
-    })
-
-    return id
-  }
-
-  multicast = Multicast { bytes: Frozen.of(copy bytes), first_serial: @multicast_cells_sent }
-  @multicast_cells_sent += cells
-  for output in outputs.members() {
-    @push(input, output, Packet { id, contents: :multicast(multicast), cells, sent_at: @now })
-  }
-
-  id
+  Packet { id: @packets_sent - 1, cells: cells_for(size, @cell_size), sent_at: @now, contents }
 }
 
-fn Switch.push(edit self, input: Port, output: Port, take packet: Packet) {
-  edit queue = @queues[queue_index(@ports, input, output)]
-  was_empty = queue.cells == 0
-  queue.push(packet)
-  if was_empty { @requests.raise(input, output, queue.next_serial()) }
+inline fn Switch.push(edit self, input: Port, output: Port, take packet: Packet) {
+  if @queues.cells(input, output) == 0 {
+    @requests.raise(input, output, packet.id, packet.cells, packet.contents is :multicast(_))
+  }
+
+  @queues.push(input, output, packet)
 }
 
 // Pairs inputs with outputs, and moves a cell across each pair.
@@ -160,42 +146,41 @@ pub fn Switch.tick(edit self) -> ignorable Tick {
   matching = @arbiter.match_ports(@requests, @rounds)
   @now += 1
 
-  var tick = Tick { crossings: [], deliveries: [], rounds: matching.rounds }
-  tick.crossings.reserve_exact(matching.outputs.count())
+  // Whether a cell is its packet's last is too hard to predict to branch on, so it goes in a set.
+  var crossings = List<Crossing>(), finished = no_ports
+  crossings.reserve_exact(matching.outputs.count())
   for output in matching.outputs.members() {
     input = matching.source[output]
-    edit queue = @queues[queue_index(@ports, input, output)]
-    moved = queue.move_cell(@cell_size)
-    if queue.cells == 0 {
-      @requests.withdraw(input, output)
-    } else {
-      @requests.raise(input, output, queue.next_serial())
-    }
-
-    tick.crossings.push(Crossing { input, output, packet: moved.packet, cell: moved.cell })
-
-    Arrival { bytes, sent_at } = take moved.arrival else continue
-    cells = moved.cell + 1
-    wait = @now - sent_at - cells
-    @waits.record(wait)
-    tick.deliveries.push(Delivery {
-      input,
-      output,
-      packet: moved.packet,
-      bytes,
-      cells,
-      sent_at,
-      wait,
-    })
+    Head { packet, cell, cells } = @requests.advance(input, output)
+    crossings.push(Crossing { input, output, packet, cell })
+    finished.add_if(output, cell + 1 == cells)
   }
 
-  tick
+  var deliveries = List<Delivery>()
+  deliveries.reserve_exact(finished.count())
+  for output in finished.members() { deliveries.push(@deliver(matching.source[output], output)) }
+  Tick { crossings, deliveries, rounds: matching.rounds }
+}
+
+// Hands over a packet whose last cell has crossed, and requests for the one behind it.
+inline fn Switch.deliver(edit self, input: Port, output: Port) -> Delivery {
+  Packet { id, cells, sent_at, contents } = @queues.pop(input, output)
+  if @queues.first(input, output) is some(next) {
+    @requests.raise(input, output, next.id, next.cells, next.contents is :multicast(_))
+  } else {
+    @requests.withdraw(input, output)
+  }
+
+  wait = @now - sent_at - cells
+  @waits.record(wait)
+  Delivery { input, output, packet: id, bytes: contents.into_bytes(), cells, sent_at, wait }
 }
 
 // The cells that an input holds for an output. Queues have no limit, so to model a finite buffer,
 // look at this before you send.
 pub fn Switch.queued_cells(self, input: Int, output: Int) -> Int fails Problem {
-  @queues[queue_index(@ports, @input_port(input), @output_port(output))].cells
+  (from, to) = (@input_port(input), @output_port(output))
+  @queues.cells(from, to) - @requests.crossed(from, to)
 }
 
 // Whether everything that was sent has been delivered.
@@ -214,5 +199,3 @@ fn Switch.output_port(self, output: Int) -> Port {
   if not (0 <= output < @ports) { fail Problem.no_such_output(output) }
   output
 }
-
-fn queue_index(ports: PortCount, input: Port, output: Port) -> Int { input * ports + output }

@@ -40,6 +40,15 @@ pub fn PortSet.add(edit self, port: Port) {
   @bits |= u64(1) << port
 }
 
+// Takes no branch, so it suits a condition that's hard to predict.
+pub fn PortSet.add_if(edit self, port: Port, condition: Bool) {
+  claim every other: Port {
+    @has(other) == ((other == port and condition) or (old self).has(other))
+  }
+
+  @bits |= u64(condition) << port
+}
+
 pub fn PortSet.remove(edit self, port: Port) {
   claim every other: Port { @has(other) == (other != port and (old self).has(other)) }
 

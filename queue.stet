@@ -1,19 +1,22 @@
-// The packets on their way from one input to one output. They leave a cell at a time, and are put
-// together again as they arrive.
+// The packets on their way from each input to each output, oldest first.
+//
+// A packet's cells are consecutive slices of its bytes, and cross in order. So an output puts them
+// together where they already are, and takes the whole buffer when the last one has crossed.
+
+import ./port_set { Port }
 
 pub type CellSize = Int where it >= 1
 
-pub data Packet { id: Int, contents: Contents, cells: Size, sent_at: Int }
+pub data Packet { id: Int, cells: Size, sent_at: Int, contents: Contents }
 
-// A multicast packet is in the queue for each of its outputs, but its bytes are stored once. Its
-// cells are numbered in order from `first_serial`.
-pub type Contents = unicast(List<u8>) | multicast(Multicast)
-pub data Multicast { bytes: Frozen<List<u8>>, first_serial: Int }
+// A multicast packet is in the queue for each of its outputs, but its bytes are stored once.
+pub type Contents = unicast(List<u8>) | multicast(Frozen<List<u8>>)
 
-fn Contents.bytes(self) -> [u8] {
-  match self {
+// The last output to get a multicast packet takes its bytes, and the others copy them.
+pub fn Contents.into_bytes(take self) -> List<u8> {
+  match take self {
     :unicast(bytes) => bytes
-    :multicast(multicast) => multicast.bytes.value
+    :multicast(bytes) => bytes.into_owned()
   }
 }
 
@@ -26,58 +29,69 @@ pub fn cells_for(bytes: Size, cell_size: CellSize) -> Size {
   if bytes <= cell_size { 1 } else { bytes.ceil_div(cell_size) }
 }
 
-pub type Queue {
-  packets: Deque<Packet>,
-  // The cells that have yet to cross, in all of those packets.
-  pub readonly cells: Size,
-  // How many of the first packet's cells have crossed, and the bytes that they carried.
-  crossed: Size,
-  received: List<u8>,
+// Each queue is a chain of slots. They all draw on one list, and use the slot that was freed last,
+// which is likely to be in the cache.
+pub type Queues {
+  ports: Size,
+  // By input, and then by output.
+  chains: List<Chain>,
+  slots: List<Slot>,
+  // The start of the chain of free slots.
+  free: Int,
 }
 
-pub fn Queue.new() -> Queue {
-  Queue { packets: Deque(), cells: 0, crossed: 0, received: [] }
+// Ends a chain. The slot with this index never holds a packet.
+const no_slot = 0
+
+type Chain { first: Int = no_slot, last: Int = no_slot, cells: Int = 0 }
+
+type Slot { packet: Packet, next: Int = no_slot }
+
+fn no_packet() -> Packet {
+  Packet { id: 0, cells: 0, sent_at: 0, contents: :unicast([]) }
 }
 
-pub fn Queue.push(edit self, take packet: Packet) {
-  @cells += packet.cells
-  @packets.push_back(packet)
+pub fn Queues.new(ports: Size) -> Queues {
+  Queues {
+    ports,
+    chains: List.filled(ports * ports, Chain {}),
+    slots: [Slot { packet: no_packet() }],
+    free: no_slot,
+  }
 }
 
-// The serial number of the next cell to cross, if that's part of a multicast packet.
-pub fn Queue.next_serial(self) -> Int? {
-  :multicast(multicast) = (try @packets.first()).contents else return none
-  multicast.first_serial + @crossed
+// The cells in a queue's packets, including those of its first packet that have crossed.
+pub fn Queues.cells(self, input: Port, output: Port) -> Int {
+  @chains[input * @ports + output].cells
 }
 
-pub data Moved {
-  packet: Int,
-  // The cell's position in its packet.
-  cell: Size,
-  // Only a packet's last cell has this.
-  arrival: Arrival?,
+pub fn Queues.first(self, input: Port, output: Port) -> read Packet? {
+  first = @chains[input * @ports + output].first
+  if first == no_slot { none } else { @slots[first].packet }
 }
 
-pub data Arrival { bytes: List<u8>, sent_at: Int }
-
-// Carries the first cell across to the output.
-pub fn Queue.move_cell(edit self, cell_size: CellSize) -> Moved {
-  edit packet = @packets.first() else panic("an empty queue was matched")
-  (id, sent_at, cell) = (packet.id, packet.sent_at, @crossed)
-  @cells -= 1
-  @crossed += 1
-
-  if edit packet.contents is :unicast(bytes) and bytes.size <= cell_size {
-    // The cell is the whole packet, and no other output needs it, so it's moved and not copied.
-    swap(edit @received, edit bytes)
-  } else {
-    bytes = packet.contents.bytes()
-    if cell == 0 { @received.reserve_exact(bytes.size) }
-    @received.extend(bytes[@received.size..].first_items(cell_size))
+pub inline fn Queues.push(edit self, input: Port, output: Port, take packet: Packet) {
+  if @free == no_slot {
+    @free = @slots.size
+    @slots.push(Slot { packet: no_packet() })
   }
 
-  if @crossed < packet.cells { return Moved { packet: id, cell, arrival: none } }
-  @crossed = 0
-  @packets.pop_front()
-  Moved { packet: id, cell, arrival: Arrival { bytes: @received.take(), sent_at } }
+  edit chain = @chains[input * @ports + output]
+  chain.cells += packet.cells
+  slot = @free
+  @free = @slots[slot].next
+  @slots[slot] = Slot { packet }
+  if chain.first == no_slot { chain.first = slot } else { @slots[chain.last].next = slot }
+  chain.last = slot
+}
+
+pub inline fn Queues.pop(edit self, input: Port, output: Port) -> Packet {
+  edit chain = @chains[input * @ports + output]
+  slot = chain.first
+  if slot == no_slot { panic("an empty queue was matched") }
+  Slot { packet, next } = replace(edit @slots[slot], Slot { packet: no_packet(), next: @free })
+  @free = slot
+  chain.first = next
+  chain.cells -= packet.cells
+  packet
 }
