@@ -24,6 +24,19 @@ test "short and long waits are counted together" {
   expect waits_of([huge, huge]).mean() == F64(huge)
 }
 
+test "a wait is counted more often than its counter holds" {
+  times = each(65_535, 65_536, 131_071)
+  waits = waits_of(List.filled(times, 3) + [5, 1])
+  expect waits.histogram() == [(1, 1), (3, times), (5, 1)]
+  expect waits.percentile(99.99) == 3 and waits.longest() == 5
+}
+
+test "a long wait is counted together from before and after the list reached it" {
+  waits = waits_of([1500, 2000, 9000] + List.filled(2000, 0) + [2000, 1999])
+  expect waits.short.size == 2001
+  expect waits.histogram() == [(0, 2000), (1500, 1), (1999, 1), (2000, 2), (9000, 1)]
+}
+
 type WholePercent = Int where 1 <= it <= 100
 
 test "the figures are those of a sorted list" (first: u16, rest: List<u16>, percent: WholePercent) {
