@@ -15,7 +15,7 @@ fn every_request(ports: Int) -> Requests {
 
 // The (input, output) pairs, in order of output.
 fn Matching.pairs(self) -> List<(Port, Port)> {
-  @outputs.members().map(output => (@source[output], output))
+  @outputs.members().map(output => (Int(@source[output]), output))
 }
 
 test "a second round pairs ports that the first left idle" {
@@ -30,7 +30,7 @@ test "a second round pairs ports that the first left idle" {
   expect matching.pairs() == [(0, 0), (2, 1)] and matching.rounds == 2
 
   // The pair from the second round moved no priority.
-  expect arbiter.grant_priority[..3] == [1, 0, 0] and arbiter.accept_priority[..3] == [1, 0, 0]
+  expect arbiter.priorities.grant[..3] == [1, 0, 0] and arbiter.priorities.accept[..3] == [1, 0, 0]
 }
 
 test "inputs take turns at a crowded output" {

@@ -6,9 +6,10 @@
 
 pub module
 
-import ./arbiter { Arbiter, Head, Requests }
+import ./arbiter { Arbiter }
 import ./port_set { Port, PortSet, max_ports, no_ports }
 import ./queue { Contents, Packet, Queues, cells_for }
+import ./requests { Head, Requests }
 import ./waits
 
 // A switch has this many inputs, and as many outputs. Each side is numbered from 0.

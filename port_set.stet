@@ -1,8 +1,14 @@
 // Sets of ports, each held in one word.
 
+import masks
+
 pub const max_ports = 64
 
 pub type Port = Int where 0 <= it < max_ports
+
+// A port for each port on the other side, small enough that vector code takes them all at once.
+pub type PortByte = u8 where it < max_ports
+pub type PortBytes = [PortByte; max_ports]
 
 pub type PortSet { bits: u64 }
 
@@ -14,6 +20,10 @@ pub fn PortSet.only(port: Port) -> PortSet {
   claim every other: Port { result.has(other) == (other == port) }
 
   PortSet { bits: u64(1) << port }
+}
+
+pub inline fn PortSet.of(has: fn(Port) -> Bool) -> PortSet {
+  PortSet { bits: masks.bitmask_x64(port => has(port)) }
 }
 
 // The ports below `count`.
@@ -67,6 +77,28 @@ pub fn PortSet.union(self, other: PortSet) -> PortSet {
   PortSet { bits: @bits | other.bits }
 }
 
+pub fn PortSet.without(self, other: PortSet) -> PortSet {
+  claim every port: Port { result.has(port) == (@has(port) and not other.has(port)) }
+
+  PortSet { bits: @bits & ~other.bits }
+}
+
+// This set or an empty one, with no branch.
+pub fn PortSet.only_if(self, condition: Bool) -> PortSet {
+  claim result == if condition { self } else { no_ports }
+
+  PortSet { bits: @bits & (0 -% u64(condition)) }
+}
+
+// Removes the lowest member, and returns it.
+pub fn PortSet.take_first(edit self) -> Port {
+  require not @is_empty()
+
+  port = @bits.trailing_zeros()
+  @bits &= @bits - 1
+  port
+}
+
 // The member that a rotating priority picks: the first at or after `start`, going round from the
 // last port to port 0.
 pub fn PortSet.first_from(self, start: Port) -> Port {
@@ -102,7 +134,7 @@ pub Members is Iterator {
 
 // The port after this one, going round. A smaller switch can go round all 64 too, since the ports
 // that it lacks are in none of its sets.
-pub fn after(port: Port) -> Port { (port + 1) & (max_ports - 1) }
+pub fn after(port: PortByte) -> PortByte { (port + 1) & (max_ports - 1) }
 
 spec fn steps_round(from: Int, to: Int) -> Int {
   if to >= from { to - from } else { to - from + max_ports }

@@ -1,0 +1,93 @@
+// What the arbiter knows of the queues: which of them hold a cell, and which cell is next in each.
+// It's kept up to date as they change, so a tick doesn't scan them.
+
+import ./port_set { Port, PortSet, max_ports, no_ports }
+
+// The next cell of a queue's first packet, which has `cells` in all.
+pub data Head { packet: Int = 0, cell: Int = 0, cells: Int = 0 }
+
+// These two take no branches, since their answers are hard to predict.
+pub fn Head.is_same_cell(self, other: Head) -> Bool {
+  (@packet == other.packet) & (@cell == other.cell)
+}
+
+pub fn Head.is_older(self, other: Head) -> Bool {
+  (@packet < other.packet) | ((@packet == other.packet) & (@cell < other.cell))
+}
+
+pub type Requests {
+  // For each output, the inputs that hold a cell for it.
+  pub readonly inputs_for: [PortSet; max_ports] = [no_ports; max_ports],
+  // For each input, the outputs whose next cell is part of a multicast packet.
+  pub readonly multicast: [PortSet; max_ports] = [no_ports; max_ports],
+  // The outputs that any input holds a cell for.
+  pub readonly wanted: PortSet = no_ports,
+  // Each queue's next cell, by input and then by output.
+  pub readonly heads: List<[Head; max_ports]>,
+  // The low byte of each head's packet number, so that all of an input's can be compared at once.
+  tags: List<[u8; max_ports]>,
+}
+  claim every input: Port, output: Port {
+    if @has(input, output) { @wanted.has(output) }
+  }
+
+pub fn Requests.new(ports: Size = max_ports) -> Requests {
+  Requests {
+    heads: List.filled(ports, [Head {}; max_ports]),
+    tags: List.filled(ports, [u8(0); max_ports]),
+  }
+}
+
+pub spec fn Requests.has(self, input: Port, output: Port) -> Bool { @inputs_for[output].has(input) }
+
+// Whether one cell is next from the input to both outputs.
+pub spec fn Requests.same_cell(self, input: Port, a: Port, b: Port) -> Bool {
+  a == b
+    or (@multicast[input].has(a)
+      and @multicast[input].has(b)
+      and @heads[input][a].packet == @heads[input][b].packet
+      and @heads[input][a].cell == @heads[input][b].cell)
+}
+
+pub fn Requests.is_empty(self) -> Bool { @wanted.is_empty() }
+
+// Says which packet is next from an input to an output. Older packets have lower numbers.
+pub inline fn Requests.raise(
+  edit self,
+  input: Port,
+  output: Port,
+  packet: Int = 0,
+  cells: Int = 1,
+  is_multicast: Bool = false,
+) {
+  @inputs_for[output].add(input)
+  @wanted.add(output)
+  @multicast[input].remove(output)
+  @multicast[input].add_if(output, is_multicast)
+  @heads[input][output] = Head { packet, cells }
+  @tags[input][output] = u8.wrap(packet)
+}
+
+pub inline fn Requests.withdraw(edit self, input: Port, output: Port) {
+  @inputs_for[output].remove(input)
+  @multicast[input].remove(output)
+  if @inputs_for[output].is_empty() { @wanted.remove(output) }
+}
+
+// Moves on to the packet's next cell, and returns the one that was next.
+pub fn Requests.advance(edit self, input: Port, output: Port) -> Head {
+  edit head = @heads[input][output]
+  head.cell += 1
+  Head { ..head, cell: head.cell - 1 }
+}
+
+// How many cells of a queue's first packet have crossed.
+pub fn Requests.crossed(self, input: Port, output: Port) -> Int {
+  if @inputs_for[output].has(input) { @heads[input][output].cell } else { 0 }
+}
+
+// Every output that needs the same multicast cell next as this one does, and perhaps a few others.
+pub inline fn Requests.likely_to_share(self, input: Port, output: Port) -> PortSet {
+  tags = @tags[input]
+  PortSet.of(other => tags[other] == tags[output]).intersection(@multicast[input])
+}
