@@ -4,9 +4,9 @@
 // Little about random traffic can be predicted, so the loops here don't nest, and choose values
 // where they could have branched.
 
-import ./port_set { Port, PortBytes, PortSet, after, max_ports, no_ports }
+import ./port_set { Port, PortBytes, PortSet, PortSets, after, max_ports, no_ports }
 import ./requests { Requests }
-import ./turns { Priorities, Turns, take_turns }
+import ./turns { Priorities, Round, Turns }
 
 pub type RoundLimit = Int where it >= 1
 
@@ -38,6 +38,11 @@ pub type Arbiter {
   priorities: Priorities = Priorities {},
   // For each input, the times that it has put off a turn since its priority last moved.
   deferrals: [u8; max_ports] = [0; max_ports],
+  // The rest is working space, and means nothing between ticks.
+  round: Round = Round {},
+  // For each output, the busy inputs that are offering just the cell that it needs next.
+  on_offer: PortSets = [no_ports; max_ports],
+  sharers: [Sharers; max_ports] = [Sharers {}; max_ports],
 }
 
 pub fn Arbiter.new() -> Arbiter { Arbiter {} }
@@ -68,72 +73,65 @@ pub simd fn Arbiter.match_ports(edit self, requests: Requests, rounds: Rounds) -
     }
   }
 
-  var matching = Matching {}, idle_inputs = PortSet.below(max_ports)
+  for output in 0..max_ports {
+    @round.requesters[output] = requests.inputs_for[output]
+    @round.source[output] = 0
+    @on_offer[output] = no_ports
+  }
 
-  // The idle outputs that have a request, and who it's from.
-  var open = requests.wanted, requesters = requests.inputs_for
-
-  // For each output, the busy inputs that are offering just the cell that it needs next.
-  var on_offer = [no_ports; max_ports]
-
-  // For each input that got a grant in this round, the output whose cell it offers.
-  var choice: PortBytes = [0; max_ports]
-
+  // The open outputs are the idle ones that have a request.
+  var open = requests.wanted, idle_inputs = PortSet.below(max_ports), outputs = no_ports
+  var count: Size = 0
   while not open.is_empty() {
-    var turns = take_turns(
-      open,
-      requesters,
-      requests.multicast,
-      @priorities,
-      edit matching.source,
-      edit choice,
-    )
-    is_first_round = matching.rounds == 0
-    deferred =
-      @favor_older_cells(requests, matching.source, is_first_round, edit turns, edit choice)
-    joined =
-      share_cells(requests, matching.source, turns, open.without(turns.picked), edit on_offer)
-    paired = turns.picked.union(joined)
-    matching.outputs = matching.outputs.union(paired)
-    matching.rounds += 1
+    is_first_round = count == 0
+    count += 1
+    var turns = @round.take_turns(open, @priorities, requests.multicast)
+    deferred = @favor_older_cells(requests, is_first_round, edit turns)
+    joined = @share_cells(requests, turns, open.without(turns.picked))
+    outputs = outputs.union(turns.picked).union(joined)
 
     // Priorities move only in the first round. Otherwise a pair that's made late could move one
     // past a queue that's waiting for its turn, every time.
-    if is_first_round { @move_priorities(matching, turns.inputs, deferred, choice) }
-    if rounds is :at_most(limit) and matching.rounds >= limit { break }
+    if is_first_round { @move_priorities(outputs, turns.inputs, deferred) }
+    if open.without(outputs).is_empty() or (rounds is :at_most(limit) and count >= limit) { break }
 
     idle_inputs = idle_inputs.without(turns.inputs)
-    for output in 0..max_ports {
-      requesters[output] =
-        requests.inputs_for[output].intersection(idle_inputs).union(on_offer[output])
-    }
-
-    open = PortSet.of(output => not requesters[output].is_empty()).without(matching.outputs)
+    open = @request_again(requests, idle_inputs).without(outputs)
   }
 
-  matching
+  Matching { outputs, source: @round.source, rounds: count }
+}
+
+// Gathers the next round's requests, and returns the outputs that have any.
+inline fn Arbiter.request_again(edit self, requests: Requests, idle_inputs: PortSet) -> PortSet {
+  var is_wanted = [u8(0); max_ports]
+  for output in 0..max_ports {
+    requesters = requests.inputs_for[output].intersection(idle_inputs).union(@on_offer[output])
+    @round.requesters[output] = requesters
+    is_wanted[output] = u8(min(requesters.bits(), 1))
+  }
+
+  PortSet.of(output => is_wanted[output] != 0)
 }
 
 // An input offers the cell that's next in turn, except that a multicast cell gives way to an older
 // one. Without that, outputs that had once taken a cell in different ticks would stay out of step,
 // and every later cell would have to be offered twice. Returns the inputs that put off a turn.
 inline fn Arbiter.favor_older_cells(
-  self,
+  edit self,
   requests: Requests,
-  source: PortBytes,
   is_first_round: Bool,
   edit turns: Turns,
-  edit choice: PortBytes,
 ) -> PortSet {
   var deferred = no_ports
   for rival in turns.rivals.members() {
-    input = source[rival]
-    chosen = choice[input]
+    input = @round.source[rival]
+    chosen = @round.choice[input]
     heads = requests.heads[input]
     may_defer = (not is_first_round) | (@deferrals[input] < max_deferrals)
     wins = may_defer & heads[rival].is_older(heads[chosen])
     winner = if wins { u8(rival) } else { chosen }
-    choice[input] = winner
+    @round.choice[input] = winner
     turns.picked.remove(chosen)
     turns.picked.add(winner)
     deferred.add_if(input, wins)
@@ -147,29 +145,28 @@ data Sharers { output: Port = 0, others: PortSet = no_ports }
 
 // Puts each multicast cell that was picked on offer to the outputs among `unpaired` that need it
 // next. Returns those that have granted its input, and so take it in this round.
-inline fn share_cells(
+inline fn Arbiter.share_cells(
+  edit self,
   requests: Requests,
-  source: PortBytes,
   turns: Turns,
   unpaired: PortSet,
-  edit on_offer: [PortSet; max_ports],
 ) -> PortSet {
-  var found = [Sharers {}; max_ports], count = 0
+  var count = 0
   for output in turns.picked.intersection(turns.multicast).members() {
-    others = requests.likely_to_share(source[output], output).intersection(unpaired)
-    found[count] = Sharers { output, others }
+    others = requests.likely_to_share(@round.source[output], output).intersection(unpaired)
+    @sharers[count] = Sharers { output, others }
     count += Int(not others.is_empty())
   }
 
   var joined = no_ports, at = 0
   while at < count {
-    edit sharers = found[at]
+    edit sharers = @sharers[at]
     other = sharers.others.take_first()
-    input = source[sharers.output]
+    input = @round.source[sharers.output]
     heads = requests.heads[input]
     shares = heads[other].is_same_cell(heads[sharers.output])
-    on_offer[other].add_if(input, shares)
-    joined.add_if(other, shares & (source[other] == input))
+    @on_offer[other].add_if(input, shares)
+    joined.add_if(other, shares & (@round.source[other] == input))
     at += Int(sharers.others.is_empty())
   }
 
@@ -177,27 +174,13 @@ inline fn share_cells(
 }
 
 // Moves each paired port's priority past its partner, unless it's an input that put off a turn.
-inline fn Arbiter.move_priorities(
-  edit self,
-  matching: Matching,
-  inputs: PortSet,
-  deferred: PortSet,
-  choice: PortBytes,
-) {
+inline fn Arbiter.move_priorities(edit self, outputs: PortSet, inputs: PortSet, deferred: PortSet) {
   in_turn = inputs.without(deferred)
+  edit grant = @priorities.grant
+  edit accept = @priorities.accept
   for port in 0..max_ports {
-    @priorities.grant[port] = if matching.outputs.has(port) {
-      after(matching.source[port])
-    } else {
-      @priorities.grant[port]
-    }
-
-    @priorities.accept[port] = if in_turn.has(port) {
-      after(choice[port])
-    } else {
-      @priorities.accept[port]
-    }
-
+    grant[port] = if outputs.has(port) { after(@round.source[port]) } else { grant[port] }
+    accept[port] = if in_turn.has(port) { after(@round.choice[port]) } else { accept[port] }
     @deferrals[port] = if in_turn.has(port) { 0 } else { @deferrals[port] + u8(deferred.has(port)) }
   }
 }

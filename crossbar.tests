@@ -123,3 +123,13 @@ test "the switch reports its waits, and can forget a warm-up" {
   _ = switch.drain()
   expect switch.waits.count == 2 and switch.waits.mean() == 2.5 and switch.waits.longest() == 3
 }
+
+// The arbiter looks for outputs that share a cell by the low bytes of their packets' numbers.
+test "multicast packets whose numbers are 256 apart aren't taken for one" {
+  var switch = Switch.new(8)
+  switch.multicast(0, [0, 1], "old")
+  for _ in 0..255 { switch.send(7, 7, "") }
+  expect switch.multicast(0, [2, 3], "new") == 256
+  expect switch.next_pairs() == [(0, 0), (0, 1), (7, 7)]
+  expect switch.next_pairs() == [(0, 2), (0, 3), (7, 7)]
+}

@@ -10,20 +10,14 @@ pub type Port = Int where 0 <= it < max_ports
 pub type PortByte = u8 where it < max_ports
 pub type PortBytes = [PortByte; max_ports]
 
-pub type PortSet { bits: u64 }
+// It's a number and not a record, so that loops over arrays of them are vectorized.
+pub type PortSet = distinct u64
+pub type PortSets = [PortSet; max_ports]
 
-PortSet is Equal
-
-pub const no_ports = PortSet { bits: 0 }
-
-pub fn PortSet.only(port: Port) -> PortSet {
-  claim every other: Port { result.has(other) == (other == port) }
-
-  PortSet { bits: u64(1) << port }
-}
+pub const no_ports = PortSet(0)
 
 pub inline fn PortSet.of(has: fn(Port) -> Bool) -> PortSet {
-  PortSet { bits: masks.bitmask_x64(port => has(port)) }
+  PortSet(masks.bitmask_x64(port => has(port)))
 }
 
 // The ports below `count`.
@@ -31,23 +25,25 @@ pub fn PortSet.below(count: Int) -> PortSet {
   require 1 <= count <= max_ports
   claim every port: Port { result.has(port) == (port < count) }
 
-  PortSet { bits: u64.max_value() >> (max_ports - count) }
+  PortSet(u64.max_value() >> (max_ports - count))
 }
 
-pub fn PortSet.has(self, port: Port) -> Bool { (@bits >> port) & 1 == 1 }
+pub fn PortSet.bits(self) -> u64 { u64(self) }
+
+pub fn PortSet.has(self, port: Port) -> Bool { (self >> port) & 1 == 1 }
 
 pub fn PortSet.is_empty(self) -> Bool {
   claim result == every port: Port { not @has(port) } by bits
 
-  @bits == 0
+  self == no_ports
 }
 
-pub fn PortSet.count(self) -> Int { @bits.count_ones() }
+pub fn PortSet.count(self) -> Int { @bits().count_ones() }
 
 pub fn PortSet.add(edit self, port: Port) {
   claim every other: Port { @has(other) == (other == port or (old self).has(other)) }
 
-  @bits |= u64(1) << port
+  self |= PortSet(1) << port
 }
 
 // Takes no branch, so it suits a condition that's hard to predict.
@@ -56,46 +52,46 @@ pub fn PortSet.add_if(edit self, port: Port, condition: Bool) {
     @has(other) == ((other == port and condition) or (old self).has(other))
   }
 
-  @bits |= u64(condition) << port
+  self |= PortSet(u64(condition) << port)
 }
 
 pub fn PortSet.remove(edit self, port: Port) {
   claim every other: Port { @has(other) == (other != port and (old self).has(other)) }
 
-  @bits &= ~(u64(1) << port)
+  self &= ~(PortSet(1) << port)
 }
 
 pub fn PortSet.intersection(self, other: PortSet) -> PortSet {
   claim every port: Port { result.has(port) == (@has(port) and other.has(port)) }
 
-  PortSet { bits: @bits & other.bits }
+  self & other
 }
 
 pub fn PortSet.union(self, other: PortSet) -> PortSet {
   claim every port: Port { result.has(port) == (@has(port) or other.has(port)) }
 
-  PortSet { bits: @bits | other.bits }
+  self | other
 }
 
 pub fn PortSet.without(self, other: PortSet) -> PortSet {
   claim every port: Port { result.has(port) == (@has(port) and not other.has(port)) }
 
-  PortSet { bits: @bits & ~other.bits }
+  self & ~other
 }
 
 // This set or an empty one, with no branch.
 pub fn PortSet.only_if(self, condition: Bool) -> PortSet {
   claim result == if condition { self } else { no_ports }
 
-  PortSet { bits: @bits & (0 -% u64(condition)) }
+  self & PortSet(0 -% u64(condition))
 }
 
 // Removes the lowest member, and returns it.
 pub fn PortSet.take_first(edit self) -> Port {
   require not @is_empty()
 
-  port = @bits.trailing_zeros()
-  @bits &= @bits - 1
+  port = @bits().trailing_zeros()
+  self &= self - 1
   port
 }
 
@@ -108,7 +104,7 @@ pub fn PortSet.first_from(self, start: Port) -> Port {
     if @has(port) { steps_round(start, result) <= steps_round(start, port) }
   } by bits
 
-  (start + @bits.rotate_right(start).trailing_zeros()) & (max_ports - 1)
+  (start + @bits().rotate_right(start).trailing_zeros()) & (max_ports - 1)
 }
 
 // The members, in rising order. It keeps its own word, so a loop may change the set.
@@ -126,8 +122,8 @@ pub Members is Iterator {
     }
 
     if @left.is_empty() { return none }
-    port = @left.bits.trailing_zeros()
-    @left.bits &= @left.bits - 1
+    port = @left.bits().trailing_zeros()
+    @left &= @left - 1
     port
   }
 }

@@ -15,18 +15,19 @@ pub fn Head.is_older(self, other: Head) -> Bool {
   (@packet < other.packet) | ((@packet == other.packet) & (@cell < other.cell))
 }
 
+// The sets are in lists, since arrays would be copied on the way into the arbiter.
 pub type Requests {
   // For each output, the inputs that hold a cell for it.
-  pub readonly inputs_for: [PortSet; max_ports] = [no_ports; max_ports],
+  pub readonly inputs_for: List<PortSet> = List.filled(max_ports, no_ports),
   // For each input, the outputs whose next cell is part of a multicast packet.
-  pub readonly multicast: [PortSet; max_ports] = [no_ports; max_ports],
+  pub readonly multicast: List<PortSet> = List.filled(max_ports, no_ports),
   // The outputs that any input holds a cell for.
   pub readonly wanted: PortSet = no_ports,
   // Each queue's next cell, by input and then by output.
   pub readonly heads: List<[Head; max_ports]>,
   // The low byte of each head's packet number, so that all of an input's can be compared at once.
   tags: List<[u8; max_ports]>,
-}
+} where inputs_for.size == max_ports and multicast.size == max_ports
   claim every input: Port, output: Port {
     if @has(input, output) { @wanted.has(output) }
   }

@@ -1,7 +1,8 @@
 // The rotating part of a round: each output grants the requester whose turn it is, and each input
 // picks the grant whose turn it is.
 
-import ./port_set { PortBytes, PortSet, max_ports, no_ports }
+import cpu/simd512
+import ./port_set { PortBytes, PortSet, PortSets, max_ports, no_ports }
 
 pub data Turns {
   // The inputs that got a grant.
@@ -17,29 +18,56 @@ pub data Turns {
 // Each port's priority is the port on the other side that it favors next.
 pub data Priorities { grant: PortBytes = [0; max_ports], accept: PortBytes = [0; max_ports] }
 
-// Each of `outputs`, which must have a requester, puts the input that it grants in `source`. Each
-// of those inputs puts the output that it picks in `choice`.
-pub inline fn take_turns(
+// A round's working space. It's kept between ticks only to save setting it up.
+pub data Round {
+  // For each output, the inputs that request it.
+  requesters: PortSets = [no_ports; max_ports],
+  // For each input, the outputs that grant it.
+  grants: PortSets = [no_ports; max_ports],
+  // For each output that has granted an input, that input.
+  source: PortBytes = [0; max_ports],
+  // For each input that got a grant, the output whose cell it offers.
+  choice: PortBytes = [0; max_ports],
+}
+
+// Below this, it's faster to visit the outputs than to work on all the ports.
+const many_outputs = 8
+
+// Sets the source of each of `outputs`, which must all have requesters, and the choice of each of
+// those sources. `multicast` has each input's outputs whose next cell is a multicast one.
+pub inline fn Round.take_turns(
+  edit self,
   outputs: PortSet,
-  requesters: [PortSet; max_ports],
-  multicast: [PortSet; max_ports],
   priorities: Priorities,
-  edit source: PortBytes,
-  edit choice: PortBytes,
+  multicast: [PortSet],
 ) -> Turns {
-  var turns = Turns {}, grants = [no_ports; max_ports]
+  if outputs.count() >= many_outputs {
+    @all_at_once(outputs, priorities, multicast)
+  } else {
+    @one_by_one(outputs, priorities, multicast)
+  }
+}
+
+inline fn Round.one_by_one(
+  edit self,
+  outputs: PortSet,
+  priorities: Priorities,
+  multicast: [PortSet],
+) -> Turns {
+  var turns = Turns {}
+  for input in 0..max_ports { @grants[input] = no_ports }
   for output in outputs.members() {
-    input = requesters[output].first_from(priorities.grant[output])
-    source[output] = u8(input)
-    grants[input].add(output)
+    input = @requesters[output].first_from(priorities.grant[output])
+    @source[output] = u8(input)
+    @grants[input].add(output)
     turns.inputs.add(input)
   }
 
   for input in turns.inputs.members() {
-    output = grants[input].first_from(priorities.accept[input])
-    choice[input] = u8(output)
+    output = @grants[input].first_from(priorities.accept[input])
+    @choice[input] = u8(output)
     turns.picked.add(output)
-    for_multicast = grants[input].intersection(multicast[input])
+    for_multicast = @grants[input].intersection(multicast[input])
     turns.multicast = turns.multicast.union(for_multicast)
     turns.rivals = turns.rivals.union(for_multicast.only_if(for_multicast.has(output)))
   }
@@ -47,3 +75,102 @@ pub inline fn take_turns(
   turns.rivals = turns.rivals.without(turns.picked)
   turns
 }
+
+// Does the same in vector code, with a lane for each port.
+inline fn Round.all_at_once(
+  edit self,
+  outputs: PortSet,
+  priorities: Priorities,
+  multicast: [PortSet],
+) -> Turns {
+  require multicast.size == max_ports
+
+  simd512.enable()
+  to_requester = steps_to_first(@requesters, priorities.grant)
+  var source: PortBytes = [0; max_ports], choice: PortBytes = [0; max_ports]
+  for output in 0..max_ports {
+    source[output] = (priorities.grant[output] + to_requester[output]) % max_ports
+  }
+
+  grants = by_input(outputs, source)
+  to_grant = steps_to_first(grants, priorities.accept)
+  for input in 0..max_ports {
+    choice[input] = (priorities.accept[input] + to_grant[input]) % max_ports
+  }
+
+  for port in 0..max_ports {
+    @source[port] = if outputs.has(port) { source[port] } else { @source[port] }
+    @choice[port] = choice[port]
+  }
+
+  var for_multicast = no_ports
+  for input in 0..max_ports {
+    for_multicast = for_multicast.union(grants[input].intersection(multicast[input]))
+  }
+
+  // For each output, the one that its input picked, and whether that's for a multicast cell.
+  var winner: PortBytes = [0; max_ports]
+  var is_multicast = [u8(0); max_ports], winner_is_multicast = [u8(0); max_ports]
+  for output in 0..max_ports { winner[output] = choice[source[output]] }
+  for output in 0..max_ports { is_multicast[output] = u8(for_multicast.has(output)) }
+  for output in 0..max_ports { winner_is_multicast[output] = is_multicast[winner[output]] }
+
+  picked = PortSet.of(output => winner[output] == u8(output)).intersection(outputs)
+  contested = PortSet.of(output => winner_is_multicast[output] != 0)
+  Turns {
+    inputs: PortSet.of(input => to_grant[input] < max_ports),
+    picked,
+    multicast: for_multicast,
+    rivals: contested.intersection(for_multicast).without(picked),
+  }
+}
+
+type Steps = u8 where it <= max_ports
+
+// How far round each set's first member is from its start, or a whole turn if it has none.
+inline fn steps_to_first(sets: PortSets, starts: PortBytes) -> [Steps; max_ports] {
+  var steps: [Steps; max_ports] = [0; max_ports], back: PortBytes = [0; max_ports]
+
+  // It rotates left, since a rotation to the right takes more vector instructions.
+  for port in 0..max_ports { back[port] = (max_ports - starts[port]) % max_ports }
+  for port in 0..max_ports {
+    steps[port] = u8(sets[port].bits().rotate_left(back[port]).trailing_zeros())
+  }
+
+  steps
+}
+
+// For each input, those of `outputs` whose source it is. That's the outputs whose sources agree
+// with its number in each of six bits, and eight inputs at a time share the upper three.
+inline fn by_input(outputs: PortSet, source: PortBytes) -> PortSets {
+  var with_bit = [u64(0); 6]
+  for bit in 0..6 {
+    with_bit[bit] = PortSet.of(output => source[output] & (u8(1) << bit) != 0).bits()
+  }
+
+  var by_low_bits = [outputs.bits(); 8]
+  for bit in 0..3 {
+    for low in 0..8 { by_low_bits[low] &= with_bit[bit] ^ where_clear[bit][low] }
+  }
+
+  var grants = [no_ports; max_ports]
+  for high in 0..8 {
+    var row = copy by_low_bits
+    for bit in 0..3 {
+      for low in 0..8 { row[low] &= with_bit[3 + bit] ^ where_clear[bit][high] }
+    }
+
+    for low in 0..8 { grants[8 * high + low] = PortSet(row[low]) }
+  }
+
+  grants
+}
+
+// For each of three bits and each number below 8, all ones if the number lacks that bit.
+const ones = u64.max_value()
+
+const where_clear: [[u64; 8]; 3] = [
+  [ones, 0, ones, 0, ones, 0, ones, 0],
+  [ones, ones, 0, 0, ones, ones, 0, 0],
+  [ones, ones, ones, ones, 0, 0, 0, 0],
+]
