@@ -109,6 +109,10 @@ pub fn Switch.new(
 pub fn Switch.send(edit self, input: Int, output: Int, bytes: [u8]) -> ignorable Int fails Problem {
   from = @input_port(input)
   to = @output_port(output)
+
+  // The queue is seldom in the cache, and can be loaded while the bytes are copied.
+  @requests.prefetch(from, to)
+  @queues.prefetch_chain(from, to)
   packet = @new_packet(bytes.size, :unicast(bytes))
   @push(from, to, packet)
   @packets_sent - 1
@@ -159,6 +163,7 @@ pub fn Switch.tick(edit self) -> ignorable Tick {
 
   var deliveries = List<Delivery>()
   deliveries.reserve_exact(finished.count())
+  for output in finished.members() { @queues.prefetch_first(matching.source[output], output) }
   for output in finished.members() { deliveries.push(@deliver(matching.source[output], output)) }
   Tick { crossings, deliveries, rounds: matching.rounds }
 }
@@ -174,7 +179,9 @@ inline fn Switch.deliver(edit self, input: Port, output: Port) -> Delivery {
 
   wait = @now - sent_at - cells
   @waits.record(wait)
-  Delivery { input, output, packet: id, bytes: contents.into_bytes(), cells, sent_at, wait }
+  bytes = contents.into_bytes()
+  bytes.prefetch(0)  // The caller is about to read them, or to free them.
+  Delivery { input, output, packet: id, bytes, cells, sent_at, wait }
 }
 
 // The cells that an input holds for an output. Queues have no limit, so to model a finite buffer,

@@ -95,3 +95,13 @@ pub inline fn Queues.pop(edit self, input: Port, output: Port) -> Packet {
   chain.cells -= packet.cells
   packet
 }
+
+// Starts loading what a push reads.
+pub fn Queues.prefetch_chain(self, input: Port, output: Port) {
+  @chains.prefetch(input * @ports + output)
+}
+
+// Starts loading what a pop reads.
+pub fn Queues.prefetch_first(self, input: Port, output: Port) {
+  @slots.prefetch(@chains[input * @ports + output].first)
+}

@@ -78,8 +78,9 @@ pub inline fn Requests.withdraw(edit self, input: Port, output: Port) {
 // Moves on to the packet's next cell, and returns the one that was next.
 pub fn Requests.advance(edit self, input: Port, output: Port) -> Head {
   edit head = @heads[input][output]
-  head.cell += 1
-  Head { ..head, cell: head.cell - 1 }
+  Head { packet, cell, cells } = head
+  head.cell = cell + 1
+  Head { packet, cell, cells }
 }
 
 // How many cells of a queue's first packet have crossed.
@@ -92,3 +93,6 @@ pub inline fn Requests.likely_to_share(self, input: Port, output: Port) -> PortS
   tags = @tags[input]
   PortSet.of(other => tags[other] == tags[output]).intersection(@multicast[input])
 }
+
+// Starts loading what `raise` writes.
+pub fn Requests.prefetch(self, input: Port, output: Port) { @heads[input].prefetch(output) }
