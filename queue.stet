@@ -3,7 +3,9 @@
 // A packet's cells are consecutive slices of its bytes, and cross in order. So an output puts them
 // together where they already are, and takes the whole buffer when the last one has crossed.
 
+import hint
 import ./port_set { Port }
+import ./spill { Spill }
 
 pub type CellSize = Int where it >= 1
 
@@ -38,11 +40,20 @@ pub type Queues {
   slots: List<Slot>,
   // The start of the chain of free slots.
   free: Int,
+  // The packets behind a chain, by its index. None of these is empty.
+  spills: Map<Int, Spill>,
 }
 
 // Ends a chain. The slot with this index never holds a packet.
 const no_slot = 0
 
+// A queue that holds this many cells puts further packets in a spill.
+const deep = 256
+
+// Takes the place of a chain's last slot while its queue has a spill.
+const spilled = -1
+
+// `cells` counts the spilled packets too. A queue's first packet is always in a slot.
 type Chain { first: Int = no_slot, last: Int = no_slot, cells: Int = 0 }
 
 type Slot { packet: Packet, next: Int = no_slot }
@@ -57,6 +68,7 @@ pub fn Queues.new(ports: Size) -> Queues {
     chains: List.filled(ports * ports, Chain {}),
     slots: [Slot { packet: no_packet() }],
     free: no_slot,
+    spills: Map(),
   }
 }
 
@@ -71,13 +83,34 @@ pub fn Queues.first(self, input: Port, output: Port) -> read Packet? {
 }
 
 pub inline fn Queues.push(edit self, input: Port, output: Port, take packet: Packet) {
+  at = input * @ports + output
+  edit chain = @chains[at]
+  is_deep = chain.cells >= deep or chain.last == spilled
+  chain.cells += packet.cells
+  if is_deep { @push_to_spill(at, packet) } else { @link(at, packet) }
+}
+
+pub inline fn Queues.pop(edit self, input: Port, output: Port) -> Packet {
+  at = input * @ports + output
+  edit chain = @chains[at]
+  slot = chain.first
+  if slot == no_slot { panic("an empty queue was matched") }
+  Slot { packet, next } = replace(edit @slots[slot], Slot { packet: no_packet(), next: @free })
+  @free = slot
+  chain.first = next
+  chain.cells -= packet.cells
+  if chain.last == spilled and next == no_slot { @refill(at) }
+  packet
+}
+
+// Puts a packet in a slot at the end of a chain.
+inline fn Queues.link(edit self, at: Int, take packet: Packet) {
   if @free == no_slot {
     @free = @slots.size
     @slots.push(Slot { packet: no_packet() })
   }
 
-  edit chain = @chains[input * @ports + output]
-  chain.cells += packet.cells
+  edit chain = @chains[at]
   slot = @free
   @free = @slots[slot].next
   @slots[slot] = Slot { packet }
@@ -85,15 +118,20 @@ pub inline fn Queues.push(edit self, input: Port, output: Port, take packet: Pac
   chain.last = slot
 }
 
-pub inline fn Queues.pop(edit self, input: Port, output: Port) -> Packet {
-  edit chain = @chains[input * @ports + output]
-  slot = chain.first
-  if slot == no_slot { panic("an empty queue was matched") }
-  Slot { packet, next } = replace(edit @slots[slot], Slot { packet: no_packet(), next: @free })
-  @free = slot
-  chain.first = next
-  chain.cells -= packet.cells
-  packet
+fn Queues.push_to_spill(edit self, at: Int, take packet: Packet) {
+  hint.no_inline()
+  @spills.get_or_insert_by(at, () => Spill.new()).push(packet)
+  @chains[at].last = spilled
+}
+
+// Moves the oldest spilled packet to a chain that has run out.
+fn Queues.refill(edit self, at: Int) {
+  hint.no_inline()
+  edit spill = @spills.get(at) else panic("the queue has no spill")
+  packet = spill.pop()
+  has_more = not spill.is_empty()
+  @link(at, packet)
+  if has_more { @chains[at].last = spilled } else { @spills.swap_remove(at) }
 }
 
 // Starts loading what a push reads.

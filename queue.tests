@@ -10,6 +10,7 @@ test "packets come out whole and in order, and their slots are used again" (
   cell_size: SmallCell,
 ) {
   var queues = Queues.new(2), lists = List.filled(4, List<Packet>()), most_held = 0
+  var was_deep = false
   for id, (input, output, step) in steps {
     edit list = lists[2 * input + output]
     match step {
@@ -29,12 +30,40 @@ test "packets come out whole and in order, and their slots are used again" (
     }
 
     expect queues.cells(input, output) == list.sum(packet => Int(packet.cells))
+    was_deep = was_deep or queues.cells(input, output) >= deep
     most_held = max(most_held, lists.sum(packets => packets.size))
   }
 
-  expect queues.slots.size == 1 + most_held
+  // A packet that's spilled needs no slot.
+  expect queues.slots.size == 1 + most_held or (was_deep and queues.slots.size <= most_held)
   for pair, list in lists {
     for packet in list { expect queues.pop(pair / 2, pair % 2) == packet }
     expect queues.cells(pair / 2, pair % 2) == 0
   }
+}
+
+test "a deep queue keeps its order as it spills, drains and fills again" {
+  var queues = Queues.new(1), sent = 0, taken = 0
+  for depth in [3 * deep, deep / 2, deep + 1, 1, 2 * deep, 0, deep + 1, 0] {
+    while sent - taken < depth {
+      queues.push(0, 0, Packet {
+        id: sent,
+        cells: 1,
+        sent_at: 7,
+        contents: :unicast([u8.wrap(sent)]),
+      })
+
+      sent += 1
+    }
+
+    while sent - taken > depth {
+      expect queues.first(0, 0)?.id == taken
+      expect queues.pop(0, 0).contents.into_bytes() == [u8.wrap(taken)]
+      taken += 1
+    }
+
+    expect queues.cells(0, 0) == depth and queues.slots.size == 1 + deep
+  }
+
+  expect queues.first(0, 0) is none and queues.spills.is_empty()
 }

@@ -48,3 +48,21 @@ test "heavy traffic keeps the rules" {
     audit.drain()
   }
 }
+
+// The queues for output 0 grow deep enough to be packed, and are still fed as they drain.
+test "deep queues keep the rules" {
+  set_time_limit(120s)
+  var audit = Audit.new(3, 2, :to_completion), rng = random.new(1)
+  for tick in 0..1500 {
+    for input in 0..3 {
+      if not rng.chance(if tick < 200 { 0.8 } else { 0.02 }) { continue }
+      outputs: List<Int> = if rng.chance(0.2) { [0, 1 + rng.below(2)] } else { [0] }
+      audit.send(input, outputs, rng.bytes(rng.below(20)))
+    }
+
+    audit.tick()
+  }
+
+  expect audit.switch.queued_cells(0, 0) > 256
+  audit.drain()
+}
