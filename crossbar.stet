@@ -106,7 +106,8 @@ pub fn Switch.new(
 
 // Queues a packet, and returns its number. Packets are numbered from 0, in the order they're sent.
 // Its first cell can cross in the next tick.
-pub fn Switch.send(edit self, input: Int, output: Int, bytes: [u8]) -> ignorable Int fails Problem {
+pub inline fn Switch.send(edit self, input: Int, output: Int, bytes: [u8]) -> ignorable Int
+    fails Problem {
   from = @input_port(input)
   to = @output_port(output)
 
