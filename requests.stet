@@ -31,6 +31,8 @@ pub type Requests {
   claim every input: Port, output: Port {
     if @has(input, output) { @wanted.has(output) }
   }
+  // The arbiter's first round relies on this, and doesn't look.
+  claim every output: Port { if @wanted.has(output) { @inputs_for[output] != no_ports } }
 
 pub fn Requests.new(ports: Size = max_ports) -> Requests {
   Requests {
