@@ -3,7 +3,6 @@
 // A packet's cells are consecutive slices of its bytes, and cross in order. So an output puts them
 // together where they already are, and takes the whole buffer when the last one has crossed.
 
-import hint
 import ./port_set { Port }
 import ./spill { Spill }
 
@@ -119,14 +118,12 @@ inline fn Queues.link(edit self, at: Int, take packet: Packet) {
 }
 
 fn Queues.push_to_spill(edit self, at: Int, take packet: Packet) {
-  hint.no_inline()
   @spills.get_or_insert_by(at, () => Spill.new()).push(packet)
   @chains[at].last = spilled
 }
 
 // Moves the oldest spilled packet to a chain that has run out.
 fn Queues.refill(edit self, at: Int) {
-  hint.no_inline()
   edit spill = @spills.get(at) else panic("the queue has no spill")
   packet = spill.pop()
   has_more = not spill.is_empty()

@@ -32,7 +32,9 @@ pub type Requests {
     if @has(input, output) { @wanted.has(output) }
   }
   // The arbiter's first round relies on this, and doesn't look.
-  claim every output: Port { if @wanted.has(output) { @inputs_for[output] != no_ports } }
+  claim every output: Port {
+    if @wanted.has(output) { @inputs_for[output] != no_ports }
+  }
 
 pub fn Requests.new(ports: Size = max_ports) -> Requests {
   Requests {
