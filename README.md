@@ -35,24 +35,25 @@ fn main() {
 
 A call that names a port that the switch lacks, or no outputs, fails and changes nothing. A size, limit or percentage outside its type's range is a panic, so check one from outside first, as with `PortCount.of(n)`.
 
-- **Cells.** A last cell that isn't full takes a whole tick, and so does an empty packet.
+- **Cells.** A last cell that isn't full takes a whole tick, and so does an empty packet. Cells are slices of their packet, and cross in order, so the bytes are put together where they are and handed over with the last cell.
 - **Waits.** A delivery's `wait` is the ticks since it was sent in which none of its cells crossed to that output. A packet alone in the switch waits 0, and any packet takes `wait + cells` ticks in all.
 - **Multicast.** The cell that an input offers goes to all the outputs that grant it and need that cell next. The others get it in later installments, so a quiet output can run ahead of a crowded one. NOTES.md says how an input chooses.
 
-demo/main.stet has three experiments to start from. Build it with `stet build demo/main.stet -o tmp/demo`, and run `tmp/demo`. bench/main.stet is built the same way. On one core of the machine where this was written, a tick of 64 ports at 95% load took 3 to 8 microseconds, which is 45 to 130 ns a cell.
+demo/main.stet has three experiments to start from. Build it with `stet build demo/main.stet -o tmp/demo`, and run `tmp/demo`. The benchmarks in bench/ are built the same way.
+
+## Speed
+bench/sweep.stet makes seven runs of 200,000 ticks on 64 ports, with packets of mixed sizes, at loads of 50% to 95%. On one core of a 2 GHz server it takes about 2.7 s, or 2 microseconds a tick, and about a third of that is the caller making traffic and reading bytes. Without AVX-512 it takes about 15% longer. It peaks at 15 MB, of which 13 MB is the bytes queued for an overloaded output. bench/main.stet times other kinds of traffic.
 
 ## What's proved
-These hold for every matching that the scheduler returns, whatever the requests and priorities:
-- An output is paired only with an input that has requested it. A matching has room for just one input for each output.
-- An input is paired with several outputs only if its requests name the same multicast cell for all of them.
-- When rounds run to completion, no idle input has a request for an idle output.
-
-It's also proved that a rotating priority picks the nearest candidate at or after it, and that a packet is counted as the fewest cells that hold it, and at least one.
+- A packet is counted as the fewest cells that hold it, and at least one.
+- In a round with fewer than eight outputs to pair, a rotating priority picks the nearest candidate at or after it. Busier rounds use vector code, which is only tested against those.
 
 ## What's only tested
+- That an output is paired only with an input that has requested it, and an input with several outputs only if the same multicast cell is next for all of them.
+- That when rounds run to completion, no idle input has a request for an idle output.
 - That the requests agree with what the queues hold, and that a tick moves just the cells that were matched.
 - That packets between two ports keep their order, and that each reaches each of its outputs once, with the right bytes.
 - That the rounds end, that priorities move as iSLIP's do, and that no queue starves.
 - Waiting times and their statistics.
 
-The tests run generated traffic, and check each tick against these rules and against a plain switch that uses no masks (tests/). Indexes and sums that aren't proved safe are checked at run time.
+The tests run generated traffic, and check each tick against these rules and against a plain switch that uses no masks (tests/). The first two are also claims on `Arbiter.match_ports`, which have no proof yet. Indexes and sums that aren't proved safe are checked at run time.
