@@ -4,11 +4,13 @@ import crossbar { Rounds, Switch, Tick }
 import ./plain { PlainSwitch }
 
 // A packet that an output has yet to get.
-data Owed { packet: Int, bytes: List<u8>, crossed: Int = 0, waited: Int = 0 }
+data Owed { packet: Int, bytes: List<u8>, sent_at: Int, crossed: Int = 0, waited: Int = 0 }
 
 pub type Audit {
   pub readonly switch: Switch,
   plain: PlainSwitch,
+  // The audit counts the ticks for itself, and doesn't trust the switch's clock.
+  ticks: Int,
   // By input and output, oldest first. A pair with nothing owed has no entry.
   owed: Map<(Int, Int), List<Owed>>,
   // How many deliveries have had each wait.
@@ -19,6 +21,7 @@ pub fn Audit.new(ports: Int, cell_size: Int, rounds: Rounds) -> Audit {
   Audit {
     switch: Switch.new(ports, cell_size, rounds),
     plain: PlainSwitch.new(ports, cell_size, rounds),
+    ticks: 0,
     owed: Map(),
     waits: Map(),
   }
@@ -32,13 +35,15 @@ pub fn Audit.send(edit self, input: Int, outputs: [Int], bytes: [u8]) {
 
   expect packet == @plain.send(input, outputs, bytes)
   for output in Set.of(outputs) {
-    @owed.get_or_insert((input, output), []).push(Owed { packet, bytes })
+    @owed.get_or_insert((input, output), []).push(Owed { packet, bytes, sent_at: @ticks })
     expect @switch.queued_cells(input, output) == @plain.queued_cells(input, output)
   }
 }
 
 pub fn Audit.tick(edit self) {
   tick = @switch.tick()
+  @ticks += 1
+  expect @switch.now == @ticks
   expect_one_cell_per_port(tick)
   if @switch.rounds is :to_completion { @expect_no_idle_pair(tick) }
   @settle(tick)
@@ -88,7 +93,7 @@ fn Audit.settle(edit self, tick: Tick) {
     delivery = tick.deliveries[arrivals]
     arrivals += 1
     expect (delivery.input, delivery.output) == pair and delivery.packet == owed.packet
-    expect delivery.bytes == owed.bytes
+    expect delivery.bytes == owed.bytes and delivery.sent_at == owed.sent_at
     expect delivery.cells == owed.crossed and delivery.wait == owed.waited
     @waits.increment(owed.waited)
   }
