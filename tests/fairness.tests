@@ -42,27 +42,55 @@ test "a crowded output doesn't slow a multicast stream's other output" {
   expect switch.queued_cells(0, 1) <= 10
 }
 
-// Each input has a few fixed flows, and sends more than the switch can carry for the whole run.
-test "no queue starves under endless traffic" {
-  ports = 6
-  rounds: Rounds = each(:at_most(1), :at_most(2), :to_completion)
-  var switch = Switch.new(ports, rounds: rounds), rng = random.new(each(0..12))
-  flows = List.filled_by(14, _ => {
-    (rng.below(ports), List.filled_by(1 + rng.below(3), _ => rng.below(ports)))
+// Each of `ports` has a few fixed flows, and sends more than the switch can carry for the whole
+// run. Returns how many ticks began with cells waiting for at least eight outputs.
+fn expect_no_starving(
+  edit switch: Switch,
+  ports: [Int],
+  flow_count: Int,
+  ticks: Int,
+  edit rng: random.Rng,
+) -> Int {
+  flows = List.filled_by(flow_count, _ => {
+    input = ports[rng.below(ports.size)]
+    (input, List.filled_by(1 + rng.below(3), _ => ports[rng.below(ports.size)]))
   })
 
-  var unserved = List.filled(ports, List.filled(ports, 0))
-  for _ in 0..600 {
+  var unserved = Map<(Int, Int), Int>(), busy_ticks = 0
+  for _ in 0..ticks {
     for (input, outputs) in flows {
       if rng.chance(0.7) { switch.multicast(input, outputs, "") }
     }
 
-    for crossing in switch.tick().crossings { unserved[crossing.input][crossing.output] = 0 }
-    for input in 0..ports {
-      for output in 0..ports {
-        if switch.queued_cells(input, output) > 0 { unserved[input][output] += 1 }
-        expect unserved[input][output] <= 4 * ports * ports
+    if ports.count(output => ports.any(input => switch.queued_cells(input, output) > 0)) >= 8 {
+      busy_ticks += 1
+    }
+
+    for crossing in switch.tick().crossings { unserved[(crossing.input, crossing.output)] = 0 }
+    for input in ports {
+      for output in ports {
+        if switch.queued_cells(input, output) == 0 { continue }
+        unserved.increment((input, output))
+        expect unserved[(input, output)] <= 4 * ports.size * ports.size
       }
     }
   }
+
+  busy_ticks
+}
+
+test "no queue starves under endless traffic" {
+  rounds: Rounds = each(:at_most(1), :at_most(2), :to_completion)
+  var switch = Switch.new(6, rounds: rounds), rng = random.new(each(0..12))
+  _ = expect_no_starving(edit switch, [0, 1, 2, 3, 4, 5], 14, 600, edit rng)
+}
+
+// Only a dozen of the ports are used, so that the run is much longer than a queue may wait. They're
+// enough for every tick's first round, which moves the priorities, to run in vector code.
+test "no queue starves in a large switch's vector rounds" {
+  set_time_limit(120s)
+  rounds: Rounds = each(:at_most(1), :at_most(2), :to_completion)
+  var switch = Switch.new(64, rounds: rounds), rng = random.new(each(0..3))
+  ports = [0, 1, 7, 8, 18, 29, 31, 32, 44, 53, 62, 63]
+  expect expect_no_starving(edit switch, ports, 48, 1500, edit rng) == 1500
 }
