@@ -40,7 +40,46 @@ fn drain_deep_queues() {
   if switch.now > 2 * depth * ports + ports { panic("full queues took {switch.now} ticks") }
 }
 
+// A packet that an output has yet to get. Its bytes are `noise[start..][..size]`.
+data Owed { packet: Int, start: Int, size: Int, sent_at: Int }
+
+// Each input floods four outputs in waves, so its queues spill, drain and spill again while they're
+// being fed. A few packets are for two outputs, or too large to be packed.
+fn feed_deep_queues_as_they_drain() {
+  var switch = Switch.new(ports), rng = random.new(1), deep_sends = 0
+  var owed = List.filled(ports * ports, Deque<Owed>())
+  noise = rng.bytes(16_384)
+  ticks = 40_000
+  while switch.now < ticks or not switch.is_empty() {
+    chance = if switch.now >= ticks { 0.0 } else if switch.now % 8000 < 3000 { 0.12 } else { 0.01 }
+    for input in 0..ports {
+      if not rng.chance(chance) { continue }
+      start = rng.below(8192)
+      size = if rng.chance(0.05) { 4000 + rng.below(200) } else { rng.below(1501) }
+      var outputs: List<Int> = [(input + 7 * rng.below(4)) % ports]
+      if rng.chance(0.1) { outputs.push_unique((input + 7 * rng.below(4)) % ports) }
+      if switch.queued_cells(input, outputs[0]) > 256 { deep_sends += 1 }
+      packet = switch.multicast(input, outputs, noise[start..][..size])
+      for output in outputs {
+        owed[input * ports + output].push_back(Owed { packet, start, size, sent_at: switch.now })
+      }
+    }
+
+    for delivery in switch.tick().deliveries {
+      next = owed[delivery.input * ports + delivery.output].pop_front()
+        else panic("a packet arrived that nobody sent")
+      if delivery.packet != next.packet { panic("a packet is out of order") }
+      if delivery.bytes != noise[next.start..][..next.size] { panic("a packet's bytes changed") }
+      if delivery.sent_at != next.sent_at { panic("a packet has the wrong time") }
+    }
+  }
+
+  if owed.any(packets => not packets.is_empty()) { panic("a packet was lost") }
+  if deep_sends < 50_000 { panic("only {deep_sends} packets joined a deep queue") }
+}
+
 fn main() {
   broadcast_a_large_packet()
   drain_deep_queues()
+  feed_deep_queues_as_they_drain()
 }

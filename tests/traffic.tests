@@ -66,3 +66,35 @@ test "deep queues keep the rules" {
   expect audit.switch.queued_cells(0, 0) > 256
   audit.drain()
 }
+
+// Ten inputs each flood two outputs, so that twenty queues share the slots and have spills at once,
+// and the rounds run in vector code. They fall below the depth that spills, and pass it again.
+test "many deep queues of large packets keep the rules" {
+  set_time_limit(120s)
+  ports = 10
+  rounds: Rounds = each(:at_most(1), :to_completion)
+  var audit = Audit.new(ports, 64, rounds), rng = random.new(1)
+  noise = rng.bytes(10_000)
+  for depth in [400, 100, 400] {
+    for _ in 0..600 {
+      for input in 0..ports {
+        pair = [input, (input + 3) % ports]
+        if audit.switch.queued_cells(input, pair[0]) >= depth { continue }
+
+        // A spill packs up to 4,096 bytes, in chunks of that size, and sets larger packets aside.
+        size = if rng.chance(0.1) { 4000 + rng.below(200) } else { rng.below(1600) }
+        bytes = noise[rng.below(5000)..].first_items(size)
+        audit.send(input, if rng.chance(0.2) { pair[..] } else { pair[..1] }, bytes)
+        audit.send(input, pair[1..], bytes[size / 8..])
+      }
+
+      audit.tick()
+    }
+
+    for input in 0..ports {
+      expect (audit.switch.queued_cells(input, input) > 256) == (depth > 256)
+    }
+  }
+
+  audit.drain()
+}
