@@ -17,6 +17,8 @@ pub type PortSets = [PortSet; max_ports]
 pub const no_ports = PortSet(0)
 
 pub inline fn PortSet.of(has: fn(Port) -> Bool) -> PortSet {
+  claim every port: Port { result.has(port) == has(port) }
+
   PortSet(masks.bitmask_x64(port => has(port)))
 }
 
@@ -132,6 +134,7 @@ pub Members is Iterator {
 // that it lacks are in none of its sets.
 pub fn after(port: PortByte) -> PortByte { (port + 1) & (max_ports - 1) }
 
-spec fn steps_round(from: Int, to: Int) -> Int {
+// How many ports a priority passes on its way from one to another.
+pub spec fn steps_round(from: Int, to: Int) -> Int {
   if to >= from { to - from } else { to - from + max_ports }
 }
