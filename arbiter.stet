@@ -4,6 +4,8 @@
 // Little about random traffic can be predicted, so the loops here don't nest, and choose values
 // where they could have branched.
 
+part proofs/arbiter
+
 import ./port_set { Port, PortBytes, PortSet, PortSets, after, max_ports, no_ports }
 import ./requests { Requests }
 import ./turns { Priorities, Round, Turns }
@@ -49,12 +51,12 @@ pub fn Arbiter.new() -> Arbiter { Arbiter {} }
 
 pub simd fn Arbiter.match_ports(edit self, requests: Requests, rounds: Rounds) -> Matching {
   // An output takes a cell only from an input that holds one for it.
-  tested claim every output in 0..max_ports {
+  claim every output in 0..max_ports {
     if result.outputs.has(output) { requests.has(result.source[output], output) }
   }
 
   // An input offers at most one cell.
-  tested claim every a in 0..max_ports {
+  claim every a in 0..max_ports {
     if result.outputs.has(a) {
       every b in 0..max_ports {
         if result.pairs_up(result.source[a], b) { requests.same_cell(result.source[a], a, b) }
@@ -63,9 +65,9 @@ pub simd fn Arbiter.match_ports(edit self, requests: Requests, rounds: Rounds) -
   }
 
   // After complete rounds, no idle input holds a cell for an idle output.
-  tested claim if rounds is :to_completion {
+  claim if rounds is :to_completion {
     every output in 0..max_ports {
-      if requests.inputs_for[output] != no_ports and not result.outputs.has(output) {
+      if not result.outputs.has(output) {
         every input in 0..max_ports {
           if requests.has(input, output) { result.uses_input(input) }
         }
@@ -83,27 +85,51 @@ pub simd fn Arbiter.match_ports(edit self, requests: Requests, rounds: Rounds) -
   var open = requests.wanted, idle_inputs = PortSet.below(max_ports), outputs = no_ports
   var count: Size = 0
   while not open.is_empty() {
+    invariant @is_sound(requests, outputs, idle_inputs)
+    invariant @is_ready(requests, outputs, idle_inputs, open)
+
+    spec before = self
     is_first_round = count == 0
     count += 1
     var turns = @round.take_turns(open, @priorities, requests.multicast)
-    deferred = @favor_older_cells(requests, is_first_round, edit turns)
+    deferred = @favor_older_cells(requests, is_first_round, edit turns, proof_only(open))
     joined = @share_cells(requests, turns, open.without(turns.picked))
+    proof round_is_sound(before, self, requests, outputs, idle_inputs, open, turns, joined)
     outputs = outputs.union(turns.picked).union(joined)
 
     // Priorities move only in the first round. Otherwise a pair that's made late could move one
     // past a queue that's waiting for its turn, every time.
     if is_first_round { @move_priorities(outputs, turns.inputs, deferred) }
+    idle_inputs = idle_inputs.without(turns.inputs)
+    prove @is_sound(requests, outputs, idle_inputs)
     if open.without(outputs).is_empty() or (rounds is :at_most(limit) and count >= limit) { break }
 
-    idle_inputs = idle_inputs.without(turns.inputs)
     open = @request_again(requests, idle_inputs).without(outputs)
   }
 
-  Matching { outputs, source: @round.source, rounds: count }
+  prove @is_sound(requests, outputs, idle_inputs)
+  prove if rounds is :to_completion {
+    every input: Port, output: Port {
+      if requests.has(input, output) and idle_inputs.has(input) { outputs.has(output) }
+    }
+  }
+
+  matching = Matching { outputs, source: @round.source, rounds: count }
+  proof sound_matching(self, requests, idle_inputs, matching)
+  matching
 }
 
 // Gathers the next round's requests, and returns the outputs that have any.
 inline fn Arbiter.request_again(edit self, requests: Requests, idle_inputs: PortSet) -> PortSet {
+  claim every output: Port {
+    @round.requesters[output]
+      == requests.inputs_for[output].intersection(idle_inputs).union(@on_offer[output])
+  }
+
+  claim every output: Port {
+    result.has(output) == (@round.requesters[output] != no_ports)
+  }
+
   var is_wanted = [u8(0); max_ports]
   for output in 0..max_ports {
     requesters = requests.inputs_for[output].intersection(idle_inputs).union(@on_offer[output])
@@ -122,9 +148,23 @@ inline fn Arbiter.favor_older_cells(
   requests: Requests,
   is_first_round: Bool,
   edit turns: Turns,
+  open: ProofOnly<PortSet>,
 ) -> PortSet {
+  proved require @round.picks_one_each(open, turns)
+  proved require every output: Port {
+    if turns.rivals.has(output) { open.has(output) }
+  }
+
+  claim @round.picks_one_each(open, turns)
+
   var deferred = no_ports
   for rival in turns.rivals.members() {
+    invariant every output: Port {
+      if _rest.left.has(output) { open.has(output) }
+    }
+
+    invariant @round.picks_one_each(open, turns)
+
     input = @round.source[rival]
     chosen = @round.choice[input]
     heads = requests.heads[input]
@@ -151,8 +191,32 @@ inline fn Arbiter.share_cells(
   turns: Turns,
   unpaired: PortSet,
 ) -> PortSet {
+  proved require every output: Port {
+    if turns.picked.has(output) {
+      turns.inputs.has(@round.source[output]) and @round.choice[@round.source[output]] == output
+    }
+  }
+
+  proved require every output: Port {
+    if turns.multicast.has(output) { requests.multicast[@round.source[output]].has(output) }
+  }
+
+  claim @offers_picked_cells(old self, requests, turns)
+  claim every output: Port {
+    if result.has(output) {
+      unpaired.has(output) and @on_offer[output].has(@round.source[output])
+    }
+  }
+
   var count = 0
   for output in turns.picked.intersection(turns.multicast).members() {
+    invariant every o: Port {
+      if _rest.left.has(o) { turns.picked.has(o) and turns.multicast.has(o) }
+    }
+
+    invariant 0 <= count <= max_ports
+    invariant every k in 0..count { @sharers[k].may_share(requests, @round, turns, unpaired) }
+
     others = requests.likely_to_share(@round.source[output], output).intersection(unpaired)
     @sharers[count] = Sharers { output, others }
     count += Int(not others.is_empty())
@@ -160,6 +224,15 @@ inline fn Arbiter.share_cells(
 
   var joined = no_ports, at = 0
   while at < count {
+    invariant at >= 0
+    invariant every k in 0..count { @sharers[k].may_share(requests, @round, turns, unpaired) }
+    invariant @offers_picked_cells(old self, requests, turns)
+    invariant every output: Port {
+      if joined.has(output) {
+        unpaired.has(output) and @on_offer[output].has(@round.source[output])
+      }
+    }
+
     edit sharers = @sharers[at]
     other = sharers.others.take_first()
     input = @round.source[sharers.output]

@@ -35,6 +35,9 @@ pub type Requests {
   claim every output: Port {
     if @wanted.has(output) { @inputs_for[output] != no_ports }
   }
+  claim every input: Port, output: Port {
+    if @multicast[input].has(output) { @has(input, output) }
+  }
 
 pub fn Requests.new(ports: Size = max_ports) -> Requests {
   Requests {
@@ -48,7 +51,8 @@ pub spec fn Requests.has(self, input: Port, output: Port) -> Bool { @inputs_for[
 // Whether one cell is next from the input to both outputs.
 pub spec fn Requests.same_cell(self, input: Port, a: Port, b: Port) -> Bool {
   a == b
-    or (@multicast[input].has(a)
+    or (input < @heads.size
+      and @multicast[input].has(a)
       and @multicast[input].has(b)
       and @heads[input][a].packet == @heads[input][b].packet
       and @heads[input][a].cell == @heads[input][b].cell)
