@@ -6,7 +6,7 @@
 
 part proofs/arbiter
 
-import ./port_set { Port, PortBytes, PortSet, PortSets, after, max_ports, no_ports }
+import ./port_set { Port, PortBytes, PortSet, PortSets, after, grows, max_ports, no_ports }
 import ./requests { Requests }
 import ./turns { Priorities, Round, Turns }
 
@@ -75,6 +75,12 @@ pub simd fn Arbiter.match_ports(edit self, requests: Requests, rounds: Rounds) -
     }
   }
 
+  // Each round adds a pair, so the rounds end. There's at least one if anything is requested.
+  claim terminates
+  claim result.outputs.is_empty() == requests.is_empty()
+  claim result.rounds <= result.outputs.size()
+  claim if rounds is :at_most(limit) { result.rounds <= limit }
+
   for output in 0..max_ports {
     @round.requesters[output] = requests.inputs_for[output]
     @round.source[output] = 0
@@ -87,6 +93,10 @@ pub simd fn Arbiter.match_ports(edit self, requests: Requests, rounds: Rounds) -
   while not open.is_empty() {
     invariant @is_sound(requests, outputs, idle_inputs)
     invariant @is_ready(requests, outputs, idle_inputs, open)
+    invariant count <= outputs.size()
+    invariant if rounds is :at_most(limit) { count < limit }
+    invariant if count == 0 { open == requests.wanted } else { not requests.is_empty() }
+    decreases max_ports - count
 
     spec before = self
     is_first_round = count == 0
@@ -95,6 +105,8 @@ pub simd fn Arbiter.match_ports(edit self, requests: Requests, rounds: Rounds) -
     deferred = @favor_older_cells(requests, is_first_round, edit turns, proof_only(open))
     joined = @share_cells(requests, turns, open.without(turns.picked))
     proof round_is_sound(before, self, requests, outputs, idle_inputs, open, turns, joined)
+    spec added = @round.choice[@round.source[open.first_from(0)]]
+    proof grows(outputs, outputs.union(turns.picked).union(joined), added)
     outputs = outputs.union(turns.picked).union(joined)
 
     // Priorities move only in the first round. Otherwise a pair that's made late could move one
@@ -224,6 +236,7 @@ inline fn Arbiter.share_cells(
 
   var joined = no_ports, at = 0
   while at < count {
+    decreases (count - at, @sharers[min(at, max_ports - 1)].others.bits())
     invariant at >= 0
     invariant every k in 0..count { @sharers[k].may_share(requests, @round, turns, unpaired) }
     invariant @offers_picked_cells(old self, requests, turns)

@@ -42,6 +42,27 @@ pub fn PortSet.is_empty(self) -> Bool {
 
 pub fn PortSet.count(self) -> Int { @bits().count_ones() }
 
+// How many members it has, as proofs count them.
+pub spec fn PortSet.size(self) -> Int {
+  claim 0 <= result <= max_ports
+  claim (result == 0) == @is_empty()
+
+  range_list(0, max_ports).count(port => @has(port))
+}
+
+pub proof fn grows(set: PortSet, larger: PortSet, added: Port) {
+  require every port: Port {
+    if set.has(port) { larger.has(port) }
+  }
+
+  require larger.has(added) and not set.has(added)
+  claim set.size() < larger.size()
+
+  spec ports = range_list(0, max_ports)
+  count_differs_at(ports, added, port => set.has(port), port => set.has(port) or port == added)
+  prove ports.count(port => set.has(port) or port == added) <= ports.count(port => larger.has(port))
+}
+
 pub fn PortSet.add(edit self, port: Port) {
   claim every other: Port { @has(other) == (other == port or (old self).has(other)) }
 
@@ -91,6 +112,8 @@ pub fn PortSet.only_if(self, condition: Bool) -> PortSet {
 // Removes the lowest member, and returns it.
 pub fn PortSet.take_first(edit self) -> Port {
   require not @is_empty()
+  claim (old self).has(result) and @bits() < (old self).bits()
+  claim every other: Port { @has(other) == (other != result and (old self).has(other)) }
 
   port = @bits().trailing_zeros()
   self &= self - 1
