@@ -1,4 +1,5 @@
 import random
+import ./tape { max_header_size }
 
 fn packet_of(id: Int, take contents: Contents) -> Packet {
   Packet { id, cells: 3, sent_at: Int.max_value() - id, contents }
@@ -28,7 +29,7 @@ test "packets come out as they went in" (steps: Steps) {
 
     if step is not :pop { spill.push(list[list.size - 1]) }
     expect spill.is_empty() == list.is_empty()
-    expect spill.chunks.all(chunk => 1 <= chunk.size <= chunk_size)
+    expect spill.tape.chunks.all(chunk => 1 <= chunk.size <= chunk_size)
   }
 
   for packet in list { expect spill.pop() == packet }
