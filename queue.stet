@@ -30,17 +30,22 @@ pub fn cells_for(bytes: Size, cell_size: CellSize) -> Size {
   if bytes <= cell_size { 1 } else { bytes.ceil_div(cell_size) }
 }
 
-// Each queue is a chain of slots. They all draw on one list, and use the slot that was freed last,
-// which is likely to be in the cache.
+// Each queue is a chain of slots, and a spill behind that if it's deep.
 pub type Queues {
-  ports: Size,
+  pub readonly ports: Size,
+  pool: Pool,
+  // The packets behind a chain, by its index. None of these is empty.
+  spills: Map<Int, Spill>,
+}
+
+// The chains all draw on one list, and use the slot that was freed last, which is likely to be in
+// the cache.
+type Pool {
   // By input, and then by output.
   chains: List<Chain>,
   slots: List<Slot>,
   // The start of the chain of free slots.
-  free: Int,
-  // The packets behind a chain, by its index. None of these is empty.
-  spills: Map<Int, Spill>,
+  free: Int = no_slot,
 }
 
 // Ends a chain. The slot with this index never holds a packet.
@@ -62,48 +67,48 @@ fn no_packet() -> Packet {
 }
 
 pub fn Queues.new(ports: Size) -> Queues {
-  Queues {
-    ports,
+  pool = Pool {
     chains: List.filled(ports * ports, Chain {}),
     slots: [Slot { packet: no_packet() }],
-    free: no_slot,
-    spills: Map(),
   }
+
+  Queues { ports, pool, spills: Map() }
 }
 
 // The cells in a queue's packets, including those of its first packet that have crossed.
 pub fn Queues.cells(self, input: Port, output: Port) -> Int {
-  @chains[input * @ports + output].cells
+  @pool.chains[input * @ports + output].cells
 }
 
 pub fn Queues.first(self, input: Port, output: Port) -> read Packet? {
-  first = @chains[input * @ports + output].first
-  if first == no_slot { none } else { @slots[first].packet }
+  first = @pool.chains[input * @ports + output].first
+  if first == no_slot { none } else { @pool.slots[first].packet }
 }
 
 pub inline fn Queues.push(edit self, input: Port, output: Port, take packet: Packet) {
   at = input * @ports + output
-  edit chain = @chains[at]
+  edit chain = @pool.chains[at]
   is_deep = chain.cells >= deep or chain.last == spilled
   chain.cells += packet.cells
-  if is_deep { @push_to_spill(at, packet) } else { @link(at, packet) }
+  if is_deep {
+    chain.last = spilled
+    push_to_spill(edit @spills, at, packet)
+  } else {
+    @pool.link(at, packet)
+  }
 }
 
 pub inline fn Queues.pop(edit self, input: Port, output: Port) -> Packet {
   at = input * @ports + output
-  edit chain = @chains[at]
-  slot = chain.first
-  if slot == no_slot { panic("an empty queue was matched") }
-  Slot { packet, next } = replace(edit @slots[slot], Slot { packet: no_packet(), next: @free })
-  @free = slot
-  chain.first = next
+  packet = @pool.unlink(at)
+  edit chain = @pool.chains[at]
   chain.cells -= packet.cells
-  if chain.last == spilled and next == no_slot { @refill(at) }
+  if chain.last == spilled and chain.first == no_slot { @pool.refill(at, edit @spills) }
   packet
 }
 
 // Puts a packet in a slot at the end of a chain.
-inline fn Queues.link(edit self, at: Int, take packet: Packet) {
+inline fn Pool.link(edit self, at: Int, take packet: Packet) {
   if @free == no_slot {
     @free = @slots.size
     @slots.push(Slot { packet: no_packet() })
@@ -117,26 +122,36 @@ inline fn Queues.link(edit self, at: Int, take packet: Packet) {
   chain.last = slot
 }
 
-fn Queues.push_to_spill(edit self, at: Int, take packet: Packet) {
-  @spills.get_or_insert_by(at, () => Spill.new()).push(packet)
-  @chains[at].last = spilled
+// Takes the packet from the start of a chain, and frees its slot.
+inline fn Pool.unlink(edit self, at: Int) -> Packet {
+  edit chain = @chains[at]
+  slot = chain.first
+  if slot == no_slot { panic("an empty queue was matched") }
+  Slot { packet, next } = replace(edit @slots[slot], Slot { packet: no_packet(), next: @free })
+  @free = slot
+  chain.first = next
+  packet
+}
+
+fn push_to_spill(edit spills: Map<Int, Spill>, at: Int, take packet: Packet) {
+  spills.get_or_insert_by(at, () => Spill.new()).push(packet)
 }
 
 // Moves the oldest spilled packet to a chain that has run out.
-fn Queues.refill(edit self, at: Int) {
-  edit spill = @spills.get(at) else panic("the queue has no spill")
+fn Pool.refill(edit self, at: Int, edit spills: Map<Int, Spill>) {
+  edit spill = spills.get(at) else panic("the queue has no spill")
   packet = spill.pop()
   has_more = not spill.is_empty()
   @link(at, packet)
-  if has_more { @chains[at].last = spilled } else { @spills.swap_remove(at) }
+  if has_more { @chains[at].last = spilled } else { spills.swap_remove(at) }
 }
 
 // Starts loading what a push reads.
 pub fn Queues.prefetch_chain(self, input: Port, output: Port) {
-  @chains.prefetch(input * @ports + output)
+  @pool.chains.prefetch(input * @ports + output)
 }
 
 // Starts loading what a pop reads.
 pub fn Queues.prefetch_first(self, input: Port, output: Port) {
-  @slots.prefetch(@chains[input * @ports + output].first)
+  @pool.slots.prefetch(@pool.chains[input * @ports + output].first)
 }

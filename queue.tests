@@ -35,7 +35,8 @@ test "packets come out whole and in order, and their slots are used again" (
   }
 
   // A packet that's spilled needs no slot.
-  expect queues.slots.size == 1 + most_held or (was_deep and queues.slots.size <= most_held)
+  expect queues.pool.slots.size == 1 + most_held
+    or (was_deep and queues.pool.slots.size <= most_held)
   for pair, list in lists {
     for packet in list { expect queues.pop(pair / 2, pair % 2) == packet }
     expect queues.cells(pair / 2, pair % 2) == 0
@@ -62,7 +63,7 @@ test "a deep queue keeps its order as it spills, drains and fills again" {
       taken += 1
     }
 
-    expect queues.cells(0, 0) == depth and queues.slots.size == 1 + deep
+    expect queues.cells(0, 0) == depth and queues.pool.slots.size == 1 + deep
   }
 
   expect queues.first(0, 0) is none and queues.spills.is_empty()
