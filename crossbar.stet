@@ -85,6 +85,10 @@ pub type Switch {
   requests: Requests,
   arbiter: Arbiter,
 }
+  claim @queues.ports == @ports
+  claim every input: Port, output: Port {
+    if @requests.has(input, output) { input < @ports and output < @ports }
+  }
 
 pub fn Switch.new(
   ports: PortCount,
@@ -125,12 +129,26 @@ pub fn Switch.multicast(edit self, input: Int, outputs: [Int], bytes: [u8]) -> i
     fails Problem {
   from = @input_port(input)
   var to = no_ports
-  for output in outputs { to.add(@output_port(output)) }
+  for output in outputs {
+    invariant every o: Port {
+      if to.has(o) { o < @ports }
+    }
+
+    to.add(@output_port(output))
+  }
+
   if to.is_empty() { fail :no_outputs }
   if to.count() == 1 { return @send(input, outputs[0], bytes) }
 
   packet = @new_packet(bytes.size, :multicast(Frozen.of(copy bytes)))
-  for output in to.members() { @push(from, output, packet) }
+  for output in to.members() {
+    invariant every o: Port {
+      if _rest.left.has(o) { o < @ports }
+    }
+
+    @push(from, output, packet)
+  }
+
   packet.id
 }
 
@@ -140,6 +158,8 @@ inline fn Switch.new_packet(edit self, size: Size, take contents: Contents) -> P
 }
 
 inline fn Switch.push(edit self, input: Port, output: Port, take packet: Packet) {
+  proved require input < @ports and output < @ports
+
   if @queues.cells(input, output) == 0 {
     @requests.raise(input, output, packet.id, packet.cells, packet.contents is :multicast(_))
   }
@@ -156,6 +176,10 @@ pub fn Switch.tick(edit self) -> ignorable Tick {
   var crossings = List<Crossing>(), finished = no_ports
   crossings.reserve_exact(matching.outputs.count())
   for output in matching.outputs.members() {
+    invariant every o: Port {
+      if _rest.left.has(o) or finished.has(o) { matching.outputs.has(o) }
+    }
+
     input = matching.source[output]
     Head { packet, cell, cells } = @requests.advance(input, output)
     crossings.push(Crossing { input, output, packet, cell })
@@ -165,12 +189,21 @@ pub fn Switch.tick(edit self) -> ignorable Tick {
   var deliveries = List<Delivery>()
   deliveries.reserve_exact(finished.count())
   for output in finished.members() { @queues.prefetch_first(matching.source[output], output) }
-  for output in finished.members() { deliveries.push(@deliver(matching.source[output], output)) }
+  for output in finished.members() {
+    invariant every o: Port {
+      if _rest.left.has(o) { finished.has(o) }
+    }
+
+    deliveries.push(@deliver(matching.source[output], output))
+  }
+
   Tick { crossings, deliveries, rounds: matching.rounds }
 }
 
 // Hands over a packet whose last cell has crossed, and requests for the one behind it.
 inline fn Switch.deliver(edit self, input: Port, output: Port) -> Delivery {
+  proved require input < @ports and output < @ports
+
   Packet { id, cells, sent_at, contents } = @queues.pop(input, output)
   if @queues.first(input, output) is some(next) {
     @requests.raise(input, output, next.id, next.cells, next.contents is :multicast(_))
