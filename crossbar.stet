@@ -6,9 +6,11 @@
 
 pub module
 
-import ./arbiter { Arbiter }
+part proofs/crossbar
+
+import ./arbiter { Arbiter, Matching }
 import ./port_set { Port, PortSet, max_ports, no_ports }
-import ./queue { Contents, Packet, Queues, cells_for }
+import ./queue { Contents, Packet, Queues, cells_for, cells_in }
 import ./requests { Head, Requests }
 import ./waits
 
@@ -86,15 +88,49 @@ pub type Switch {
   arbiter: Arbiter,
 }
   claim @queues.ports == @ports
-  claim every input: Port, output: Port {
-    if @requests.has(input, output) { input < @ports and output < @ports }
+  // The arbiter sees what the queues hold: a request for each one that isn't empty, with the next
+  // cell of its first packet.
+  claim every input: Port, output: Port { mirrors(@requests, @queues, input, output) }
+  // Packets wait in the order that they were sent.
+  claim every input: Port, output: Port { is_in_order(@queued(input, output), @packets_sent) }
+
+// The packets on their way from an input to an output, oldest first.
+spec fn Switch.queued(self, input: Port, output: Port) -> [Packet] {
+  @queues.packets(input, output)
+}
+
+// How many cells of the first of those have crossed.
+spec fn Switch.crossed(self, input: Port, output: Port) -> Int {
+  @requests.head(input, output).cell
+}
+
+spec fn mirrors(requests: Requests, queues: Queues, input: Port, output: Port) -> Bool {
+  packets = queues.packets(input, output)
+  head = requests.head(input, output)
+  requests.has(input, output) == (packets.size > 0)
+    and if packets.size > 0 {
+      head.packet == packets[0].id
+        and head.cells == packets[0].cells
+        and 0 <= head.cell < head.cells
+        and requests.multicast[input].has(output) == (packets[0].contents is :multicast(_))
+    }
+}
+
+spec fn is_in_order(packets: [Packet], packets_sent: Int) -> Bool {
+  every k in 0..packets.size {
+    packets[k].cells >= 1
+      and packets[k].id < packets_sent
+      and every earlier in 0..k { packets[earlier].id < packets[k].id }
   }
+}
 
 pub fn Switch.new(
   ports: PortCount,
   cell_size: CellSize = 64,
   rounds: Rounds = :to_completion,
 ) -> Switch {
+  claim every input: Port, output: Port { result.queued(input, output) == [] }
+
   Switch {
     ports,
     cell_size,
@@ -112,6 +148,10 @@ pub fn Switch.new(
 // Its first cell can cross in the next tick.
 pub inline fn Switch.send(edit self, input: Int, output: Int, bytes: [u8]) -> ignorable Int
     fails Problem {
+  claim succeeds == (0 <= input < @ports and 0 <= output < @ports)
+  claim if fails { identical(self, old self) }
+  claim if succeeds { @has_queued(old self, result, input, [output], bytes) }
+
   from = @input_port(input)
   to = @output_port(output)
 
@@ -127,29 +167,79 @@ pub inline fn Switch.send(edit self, input: Int, output: Int, bytes: [u8]) -> ig
 // twice. Outputs that are ready for a cell take it in the same tick, and the rest take it later.
 pub fn Switch.multicast(edit self, input: Int, outputs: [Int], bytes: [u8]) -> ignorable Int
     fails Problem {
+  claim succeeds
+    == (0 <= input < @ports
+      and outputs.size > 0
+      and every output in outputs { 0 <= output < @ports })
+  claim if fails { identical(self, old self) }
+  claim if succeeds { @has_queued(old self, result, input, outputs, bytes) }
+
   from = @input_port(input)
   var to = no_ports
-  for output in outputs {
-    invariant every o: Port {
-      if to.has(o) { o < @ports }
-    }
+  for at, output in outputs {
+    invariant every k in 0..at { 0 <= outputs[k] < @ports }
+    invariant every o: Port { to.has(o) == outputs[..at].has(o) }
 
     to.add(@output_port(output))
   }
 
   if to.is_empty() { fail :no_outputs }
-  if to.count() == 1 { return @send(input, outputs[0], bytes) }
+  if to.count() == 1 {
+    proof has_one_member(to, outputs[0])
+    return @send(input, outputs[0], bytes)
+  }
 
   packet = @new_packet(bytes.size, :multicast(Frozen.of(copy bytes)))
   for output in to.members() {
     invariant every o: Port {
-      if _rest.left.has(o) { o < @ports }
+      if _rest.left.has(o) { to.has(o) }
+    }
+
+    invariant @packets_sent == packet.id + 1
+    invariant every i: Port, o: Port {
+      @crossed(i, o) == (old self).crossed(i, o)
+        and @queued(i, o)
+          == if i == from and to.has(o) and not _rest.left.has(o) {
+            (old self).queued(i, o) + [packet]
+          } else {
+            (old self).queued(i, o)
+          }
     }
 
     @push(from, output, packet)
   }
 
   packet.id
+}
+
+// A packet with the next number has joined the end of the input's queue for each of `outputs`,
+// once. No other queue has changed, and no cell has moved.
+spec fn Switch.has_queued(
+  self,
+  before: Switch,
+  id: Int,
+  input: Int,
+  outputs: [Int],
+  bytes: [u8],
+) -> Bool {
+  id == before.packets_sent
+    and @packets_sent == id + 1
+    and @now == before.now
+    and every i: Port, o: Port {
+      was = before.queued(i, o)
+      packets = @queued(i, o)
+      @crossed(i, o) == before.crossed(i, o)
+        and if i == input and outputs.has(o) {
+          packets.size == was.size + 1
+            and packets[..was.size] == was
+            and packets[was.size].id == id
+            and packets[was.size].contents.bytes() == bytes
+            and packets[was.size].cells == cells_for(bytes.size, @cell_size)
+            and packets[was.size].sent_at == @now
+        } else {
+          packets == was
+        }
+    }
 }
 
 inline fn Switch.new_packet(edit self, size: Size, take contents: Contents) -> Packet {
@@ -159,7 +249,13 @@ inline fn Switch.new_packet(edit self, size: Size, take contents: Contents) -> P
 
 inline fn Switch.push(edit self, input: Port, output: Port, take packet: Packet) {
   proved require input < @ports and output < @ports
+  proved require packet.cells >= 1 and packet.id < @packets_sent
+  proved require is_in_order(@queued(input, output), packet.id)
+  claim @queued(input, output) == (old self).queued(input, output) + [packet]
+  claim @queues.differs_only_at(old @queues, input, output)
+  claim every i: Port, o: Port { @crossed(i, o) == (old self).crossed(i, o) }
 
+  prove cells_in(@queued(input, output)) >= @queued(input, output).size
   if @queues.cells(input, output) == 0 {
     @requests.raise(input, output, packet.id, packet.cells, packet.contents is :multicast(_))
   }
@@ -172,61 +268,135 @@ pub fn Switch.tick(edit self) -> ignorable Tick {
   matching = @arbiter.match_ports(@requests, @rounds)
   @now += 1
 
-  // Whether a cell is its packet's last is too hard to predict to branch on, so it goes in a set.
-  var crossings = List<Crossing>(), finished = no_ports
-  crossings.reserve_exact(matching.outputs.count())
-  for output in matching.outputs.members() {
-    invariant every o: Port {
-      if _rest.left.has(o) or finished.has(o) { matching.outputs.has(o) }
-    }
-
-    input = matching.source[output]
-    Head { packet, cell, cells } = @requests.advance(input, output)
-    crossings.push(Crossing { input, output, packet, cell })
-    finished.add_if(output, cell + 1 == cells)
-  }
+  var crossings = List<Crossing>()
+  finished = cross(edit @requests, matching, edit crossings)
 
   var deliveries = List<Delivery>()
   deliveries.reserve_exact(finished.count())
   for output in finished.members() { @queues.prefetch_first(matching.source[output], output) }
+  spec advanced = @requests
   for output in finished.members() {
     invariant every o: Port {
       if _rest.left.has(o) { finished.has(o) }
     }
 
-    deliveries.push(@deliver(matching.source[output], output))
+    invariant @queues.ports == @ports
+    invariant every i: Port, o: Port {
+      if matching.pairs_up(i, o) and finished.has(o) and not _rest.left.has(o) {
+        @queues.packets(i, o) == (old self).queued(i, o)[1..]
+          and @requests.head(i, o).cell == 0
+          and mirrors(@requests, @queues, i, o)
+      } else {
+        @queues.packets(i, o) == (old self).queued(i, o) and @requests.agrees_at(advanced, i, o)
+      }
+    }
+
+    delivery = deliver(edit @queues, edit @requests, matching.source[output], output, @now)
+    @waits.record(delivery.wait)
+    deliveries.push(delivery)
   }
 
   Tick { crossings, deliveries, rounds: matching.rounds }
 }
 
-// Hands over a packet whose last cell has crossed, and requests for the one behind it.
-inline fn Switch.deliver(edit self, input: Port, output: Port) -> Delivery {
-  proved require input < @ports and output < @ports
-
-  Packet { id, cells, sent_at, contents } = @queues.pop(input, output)
-  if @queues.first(input, output) is some(next) {
-    @requests.raise(input, output, next.id, next.cells, next.contents is :multicast(_))
-  } else {
-    @requests.withdraw(input, output)
+// Moves the next cell across each pair. Returns the outputs at which that was a packet's last.
+inline fn cross(
+  edit requests: Requests,
+  matching: Matching,
+  edit crossings: List<Crossing>,
+) -> PortSet {
+  proved require crossings.size == 0
+  proved require every output: Port {
+    if matching.outputs.has(output) { requests.has(matching.source[output], output) }
   }
 
-  wait = @now - sent_at - cells
-  @waits.record(wait)
+  claim has_crossed(old requests, requests, matching, matching.outputs, result)
+
+  // Whether a cell is its packet's last is too hard to predict to branch on, so it goes in a set.
+  var finished = no_ports
+  crossings.reserve_exact(matching.outputs.count())
+  for output in matching.outputs.members() {
+    spec done = matching.outputs.without(_rest.left)
+
+    invariant every o: Port {
+      if _rest.left.has(o) { matching.outputs.has(o) }
+    }
+
+    invariant has_crossed(old requests, requests, matching, done, finished)
+
+    input = matching.source[output]
+    Head { packet, cell, cells } = requests.advance(input, output)
+    crossings.push(Crossing { input, output, packet, cell })
+    finished.add_if(output, cell + 1 == cells)
+  }
+
+  finished
+}
+
+// Hands over a packet whose last cell has crossed, and requests for the one behind it.
+inline fn deliver(
+  edit queues: Queues,
+  edit requests: Requests,
+  input: Port,
+  output: Port,
+  now: Int,
+) -> Delivery {
+  proved require queues.packets(input, output).size > 0
+  proved require every packet in queues.packets(input, output) { packet.cells >= 1 }
+  claim result.is_of((old queues).packets(input, output)[0], input, output, now)
+  claim queues.packets(input, output) == (old queues).packets(input, output)[1..]
+  claim mirrors(requests, queues, input, output) and requests.head(input, output).cell == 0
+  claim queues.differs_only_at(old queues, input, output)
+  claim requests.differs_only_at(old requests, input, output)
+
+  Packet { id, cells, sent_at, contents } = queues.pop(input, output)
+  if queues.first(input, output) is some(next) {
+    requests.raise(input, output, next.id, next.cells, next.contents is :multicast(_))
+  } else {
+    requests.withdraw(input, output)
+  }
+
   bytes = contents.into_bytes()
   bytes.prefetch(0)  // The caller is about to read them, or to free them.
-  Delivery { input, output, packet: id, bytes, cells, sent_at, wait }
+  Delivery { input, output, packet: id, bytes, cells, sent_at, wait: now - sent_at - cells }
+}
+
+// It reports this packet, as it arrives when the clock has reached `now`.
+spec fn Delivery.is_of(self, packet: Packet, input: Port, output: Port, now: Int) -> Bool {
+  @input == input
+    and @output == output
+    and @packet == packet.id
+    and @bytes == packet.contents.bytes()
+    and @cells == packet.cells
+    and @sent_at == packet.sent_at
+    and @sent_at + @wait + @cells == now
 }
 
 // The cells that an input holds for an output. Queues have no limit, so to model a finite buffer,
 // look at this before you send.
 pub fn Switch.queued_cells(self, input: Int, output: Int) -> Int fails Problem {
+  claim succeeds == (0 <= input < @ports and 0 <= output < @ports)
+  claim if succeeds {
+    result == cells_in(@queued(input, output)) - @crossed(input, output)
+  }
+
   (from, to) = (@input_port(input), @output_port(output))
   @queues.cells(from, to) - @requests.crossed(from, to)
 }
 
 // Whether everything that was sent has been delivered.
-pub fn Switch.is_empty(self) -> Bool { @requests.is_empty() }
+pub fn Switch.is_empty(self) -> Bool {
+  claim result == every input: Port, output: Port { @queued(input, output) == [] }
+
+  proof if not @requests.is_empty() {
+    output = @requests.wanted.first_from(0)
+    input = @requests.inputs_for[output].first_from(0)
+    prove mirrors(@requests, @queues, input, output)
+    prove @queued(input, output).size > 0
+  }
+
+  @requests.is_empty()
+}
 
 // Forgets the waits so far, as after a warm-up. Packets that are still queued keep their whole
 // wait.

@@ -146,6 +146,12 @@ pub Members is Iterator {
       }
     }
 
+    claim if result is some(port) {
+      every other: Port {
+        if @left.has(other) { port < other }
+      }
+    }
+
     if @left.is_empty() { return none }
     port = @left.bits().trailing_zeros()
     @left &= @left - 1

@@ -15,8 +15,17 @@ pub data Packet { id: Int, cells: Size, sent_at: Int, contents: Contents }
 // A multicast packet is in the queue for each of its outputs, but its bytes are stored once.
 pub type Contents = unicast(List<u8>) | multicast(Frozen<List<u8>>)
 
+pub spec fn Contents.bytes(self) -> [u8] {
+  match self {
+    :unicast(bytes) => bytes
+    :multicast(bytes) => bytes.value
+  }
+}
+
 // The last output to get a multicast packet takes its bytes, and the others copy them.
 pub fn Contents.into_bytes(take self) -> List<u8> {
+  claim result == @bytes()
+
   match take self {
     :unicast(bytes) => bytes
     :multicast(bytes) => bytes.into_owned()

@@ -29,7 +29,7 @@ pub type Requests {
   tags: List<[u8; max_ports]>,
 } where inputs_for.size == max_ports and multicast.size == max_ports
   claim every input: Port, output: Port {
-    if @has(input, output) { @wanted.has(output) }
+    if @has(input, output) { @wanted.has(output) and input < @heads.size }
   }
   // The arbiter's first round relies on this, and doesn't look.
   claim every output: Port {
@@ -40,6 +40,8 @@ pub type Requests {
   }
 
 pub fn Requests.new(ports: Size = max_ports) -> Requests {
+  claim every input: Port, output: Port { not result.has(input, output) }
+
   Requests {
     heads: List.filled(ports, [Head {}; max_ports]),
     tags: List.filled(ports, [u8(0); max_ports]),
@@ -47,6 +49,22 @@ pub fn Requests.new(ports: Size = max_ports) -> Requests {
 }
 
 pub spec fn Requests.has(self, input: Port, output: Port) -> Bool { @inputs_for[output].has(input) }
+
+// The cell that's next from an input to an output, or a blank one if there's none.
+pub spec fn Requests.head(self, input: Port, output: Port) -> Head {
+  if @has(input, output) { @heads[input][output] } else { Head {} }
+}
+
+// Whether both say the same about one queue.
+pub spec fn Requests.agrees_at(self, other: Requests, input: Port, output: Port) -> Bool {
+  @has(input, output) == other.has(input, output)
+    and @head(input, output) == other.head(input, output)
+    and @multicast[input].has(output) == other.multicast[input].has(output)
+}
+
+pub spec fn Requests.differs_only_at(self, before: Requests, input: Port, output: Port) -> Bool {
+  every i: Port, o: Port { (i == input and o == output) or @agrees_at(before, i, o) }
+}
 
 // Whether one cell is next from the input to both outputs.
 pub spec fn Requests.same_cell(self, input: Port, a: Port, b: Port) -> Bool {
@@ -69,6 +87,10 @@ pub inline fn Requests.raise(
   cells: Int = 1,
   is_multicast: Bool = false,
 ) {
+  claim @has(input, output) and @head(input, output) == Head { packet, cells }
+  claim @multicast[input].has(output) == is_multicast
+  claim @differs_only_at(old self, input, output)
+
   @inputs_for[output].add(input)
   @wanted.add(output)
   @multicast[input].remove(output)
@@ -78,6 +100,9 @@ pub inline fn Requests.raise(
 }
 
 pub inline fn Requests.withdraw(edit self, input: Port, output: Port) {
+  claim not @has(input, output)
+  claim @differs_only_at(old self, input, output)
+
   @inputs_for[output].remove(input)
   @multicast[input].remove(output)
   if @inputs_for[output].is_empty() { @wanted.remove(output) }
@@ -85,6 +110,13 @@ pub inline fn Requests.withdraw(edit self, input: Port, output: Port) {
 
 // Moves on to the packet's next cell, and returns the one that was next.
 pub fn Requests.advance(edit self, input: Port, output: Port) -> Head {
+  claim if @has(input, output) {
+    result == (old self).head(input, output)
+      and @head(input, output) == Head { ..result, cell: result.cell + 1 }
+  }
+
+  claim @differs_only_at(old self, input, output)
+
   edit head = @heads[input][output]
   Head { packet, cell, cells } = head
   head.cell = cell + 1
