@@ -74,6 +74,14 @@ pub data Tick {
   rounds: Int,
 }
 
+spec fn Tick.pairs_up(self, input: Int, output: Int) -> Bool {
+  any crossing in @crossings { crossing.input == input and crossing.output == output }
+}
+
+spec fn Tick.delivers(self, input: Int, output: Int) -> Bool {
+  any delivery in @deliveries { delivery.input == input and delivery.output == output }
+}
+
 pub type Switch {
   pub readonly ports: PortCount,
   pub readonly cell_size: CellSize,
@@ -93,6 +101,10 @@ pub type Switch {
   claim every input: Port, output: Port { mirrors(@requests, @queues, input, output) }
   // Packets wait in the order that they were sent.
   claim every input: Port, output: Port { is_in_order(@queued(input, output), @packets_sent) }
+  // Nothing else adds, moves or drops a packet, or sets the clock.
+  claim every pub method except [send, multicast, tick] {
+    identical(self, Switch { ..old self, waits: @waits })
+  }
 
 // The packets on their way from an input to an output, oldest first.
 spec fn Switch.queued(self, input: Port, output: Port) -> [Packet] {
@@ -265,38 +277,116 @@ inline fn Switch.push(edit self, input: Port, output: Port, take packet: Packet)
 
 // Pairs inputs with outputs, and moves a cell across each pair.
 pub fn Switch.tick(edit self) -> ignorable Tick {
+  spec before = old self
+
+  // Each output takes at most one cell, and at most one packet.
+  claim every k in 0..result.crossings.size {
+    every earlier in 0..k {
+      result.crossings[earlier].output < result.crossings[k].output
+    }
+  }
+
+  claim every k in 0..result.deliveries.size {
+    every earlier in 0..k {
+      result.deliveries[earlier].output < result.deliveries[k].output
+    }
+  }
+
+  // Each input offers at most one cell.
+  claim every a in result.crossings {
+    every b in result.crossings {
+      if a.input == b.input { a.packet == b.packet and a.cell == b.cell }
+    }
+  }
+
+  // After complete rounds, no idle input holds a cell for an idle output.
+  claim if @rounds is :to_completion {
+    every input: Port, output: Port {
+      if before.queued(input, output).size > 0 {
+        any crossing in result.crossings { crossing.input == input or crossing.output == output }
+      }
+    }
+  }
+
+  // What crosses is the next cell of a queue's first packet, and what arrives is that packet.
+  claim every crossing in result.crossings { before.has_next(crossing) }
+  claim every delivery in result.deliveries { delivery.is_first_in(before.queues, @now) }
+
+  // A packet arrives, and leaves its queue, just when its last cell crosses. Nothing else moves.
+  claim every input: Port, output: Port {
+    has_moved(before, @queues, @requests, result, input, output)
+  }
+
+  // No packet overtakes another between the same two ports, whether that's queued or yet to be
+  // sent.
+  claim every delivery in result.deliveries {
+    delivery.packet < @packets_sent
+      and every packet in @queued(delivery.input, delivery.output) { delivery.packet < packet.id }
+  }
+
+  // A tick ends, and moves a cell if there's one to move.
+  claim terminates
+  claim result.crossings.is_empty() == before.is_empty()
+  claim if @rounds is :at_most(limit) { result.rounds <= limit }
+  claim @now == before.now + 1 and @packets_sent == before.packets_sent
+
   matching = @arbiter.match_ports(@requests, @rounds)
   @now += 1
 
   var crossings = List<Crossing>()
   finished = cross(edit @requests, matching, edit crossings)
-
-  var deliveries = List<Delivery>()
-  deliveries.reserve_exact(finished.count())
-  for output in finished.members() { @queues.prefetch_first(matching.source[output], output) }
   spec advanced = @requests
-  for output in finished.members() {
-    invariant every o: Port {
-      if _rest.left.has(o) { finished.has(o) }
+  proof finished_are_queued(before, advanced, matching, finished)
+  deliveries = deliver_all(edit @queues, edit @requests, edit @waits, matching, finished, @now)
+  tick = Tick { crossings, deliveries, rounds: matching.rounds }
+  proof {
+    prove every input: Port, output: Port {
+      mirrors(@requests, @queues, input, output)
+        and is_in_order(@queues.packets(input, output), @packets_sent)
+        and has_moved(before, @queues, @requests, tick, input, output)
+    } by {
+      moves_one_queue(before, advanced, @queues, @requests, tick, matching, finished, input, output)
     }
 
-    invariant @queues.ports == @ports
-    invariant every i: Port, o: Port {
-      if matching.pairs_up(i, o) and finished.has(o) and not _rest.left.has(o) {
-        @queues.packets(i, o) == (old self).queued(i, o)[1..]
-          and @requests.head(i, o).cell == 0
-          and mirrors(@requests, @queues, i, o)
-      } else {
-        @queues.packets(i, o) == (old self).queued(i, o) and @requests.agrees_at(advanced, i, o)
-      }
-    }
-
-    delivery = deliver(edit @queues, edit @requests, matching.source[output], output, @now)
-    @waits.record(delivery.wait)
-    deliveries.push(delivery)
+    crosses_next_cells(before, tick, matching)
+    if @rounds is :to_completion { leaves_no_idle_pair(before, tick, matching) }
+    nothing_overtakes(before, @queues, @requests, tick)
   }
 
-  Tick { crossings, deliveries, rounds: matching.rounds }
+  tick
+}
+
+// A queue's first packet has moved on by a cell if the tick paired its ports. If that was its last
+// cell, it has been delivered and has left the queue, and otherwise the queue is as it was.
+spec fn has_moved(
+  before: Switch,
+  queues: Queues,
+  requests: Requests,
+  tick: Tick,
+  input: Port,
+  output: Port,
+) -> Bool {
+  packets = before.queued(input, output)
+  crossed = before.crossed(input, output) + Int(tick.pairs_up(input, output))
+  is_over = packets.size > 0 and crossed == packets[0].cells
+  tick.delivers(input, output) == is_over
+    and queues.packets(input, output) == (if is_over { packets[1..] } else { packets })
+    and requests.head(input, output).cell == if is_over { 0 } else { crossed }
+}
+
+spec fn Switch.has_next(self, crossing: Crossing) -> Bool {
+  0 <= crossing.input < @ports
+    and 0 <= crossing.output < @ports
+    and @queued(crossing.input, crossing.output).size > 0
+    and crossing.packet == @queued(crossing.input, crossing.output)[0].id
+    and crossing.cell == @crossed(crossing.input, crossing.output)
+}
+
+spec fn Delivery.is_first_in(self, queues: Queues, now: Int) -> Bool {
+  0 <= @input < max_ports
+    and 0 <= @output < max_ports
+    and queues.packets(@input, @output).size > 0
+    and @is_of(queues.packets(@input, @output)[0], @input, @output, now)
 }
 
 // Moves the next cell across each pair. Returns the outputs at which that was a packet's last.
@@ -306,11 +396,10 @@ inline fn cross(
   edit crossings: List<Crossing>,
 ) -> PortSet {
   proved require crossings.size == 0
-  proved require every output: Port {
-    if matching.outputs.has(output) { requests.has(matching.source[output], output) }
-  }
+  proved require is_requested(matching, requests)
 
   claim has_crossed(old requests, requests, matching, matching.outputs, result)
+  claim lists_crossings(crossings, old requests, matching, matching.outputs)
 
   // Whether a cell is its packet's last is too hard to predict to branch on, so it goes in a set.
   var finished = no_ports
@@ -323,6 +412,12 @@ inline fn cross(
     }
 
     invariant has_crossed(old requests, requests, matching, done, finished)
+    invariant lists_crossings(crossings, old requests, matching, done)
+    invariant every crossing in crossings {
+      every o: Port {
+        if _rest.left.has(o) { crossing.output < o }
+      }
+    }
 
     input = matching.source[output]
     Head { packet, cell, cells } = requests.advance(input, output)
@@ -331,6 +426,54 @@ inline fn cross(
   }
 
   finished
+}
+
+// Hands over the packets whose last cells have reached the `finished` outputs.
+inline fn deliver_all(
+  edit queues: Queues,
+  edit requests: Requests,
+  edit recorded: Waits,
+  matching: Matching,
+  finished: PortSet,
+  now: Int,
+) -> List<Delivery> {
+  proved require can_deliver(queues, matching, finished)
+  claim has_delivered(old queues, old requests, queues, requests, matching, finished)
+  claim lists_deliveries(result, old queues, matching, finished, now)
+
+  var deliveries = List<Delivery>()
+  deliveries.reserve_exact(finished.count())
+  for output in finished.members() {
+    decreases _rest.left.bits()
+
+    queues.prefetch_first(matching.source[output], output)
+  }
+
+  for output in finished.members() {
+    spec done = finished.without(_rest.left)
+
+    decreases _rest.left.bits()
+
+    invariant every o: Port {
+      if _rest.left.has(o) { finished.has(o) }
+    }
+
+    invariant has_delivered(old queues, old requests, queues, requests, matching, done)
+    invariant lists_deliveries(deliveries, old queues, matching, done, now)
+    invariant every delivery in deliveries {
+      every o: Port {
+        if _rest.left.has(o) { delivery.output < o }
+      }
+    }
+
+    input = matching.source[output]
+    prove queues.packets(input, output) == (old queues).packets(input, output)
+    delivery = deliver(edit queues, edit requests, input, output, now)
+    recorded.record(delivery.wait)
+    deliveries.push(delivery)
+  }
+
+  deliveries
 }
 
 // Hands over a packet whose last cell has crossed, and requests for the one behind it.

@@ -140,6 +140,7 @@ pub type Members { pub readonly left: PortSet }
 pub Members is Iterator {
   fn next(edit self) -> Port? {
     claim (result is none) == (old @left).is_empty()
+    claim result is none or @left.bits() < (old @left).bits()
     claim if result is some(port) {
       (old @left).has(port) and every other: Port {
         @left.has(other) == (other != port and (old @left).has(other))

@@ -24,6 +24,194 @@ spec fn has_crossed(
     }
 }
 
+// There's a crossing for each of `done`, in order, with the cell that was next in `before`.
+spec fn lists_crossings(
+  crossings: [Crossing],
+  before: Requests,
+  matching: Matching,
+  done: PortSet,
+) -> Bool {
+  (every crossing in crossings {
+    0 <= crossing.output < max_ports
+      and done.has(crossing.output)
+      and crossing.input == matching.source[crossing.output]
+      and crossing.packet == before.head(crossing.input, crossing.output).packet
+      and crossing.cell == before.head(crossing.input, crossing.output).cell
+  })
+    and (every output: Port {
+      if done.has(output) {
+        any crossing in crossings { crossing.output == output }
+      }
+    })
+    and every k in 0..crossings.size {
+      every earlier in 0..k { crossings[earlier].output < crossings[k].output }
+    }
+}
+
+spec fn can_deliver(queues: Queues, matching: Matching, finished: PortSet) -> Bool {
+  every output: Port {
+    packets = queues.packets(matching.source[output], output)
+    if finished.has(output) {
+      packets.size > 0 and every packet in packets { packet.cells >= 1 }
+    }
+  }
+}
+
+// The first packet for each of `done` has left its queue, whose request is now for the next one.
+spec fn has_delivered(
+  old_queues: Queues,
+  old_requests: Requests,
+  queues: Queues,
+  requests: Requests,
+  matching: Matching,
+  done: PortSet,
+) -> Bool {
+  queues.ports == old_queues.ports and every input: Port, output: Port {
+    was = old_queues.packets(input, output)
+    if done.has(output) and matching.source[output] == input {
+      was.size > 0
+        and queues.packets(input, output) == was[1..]
+        and requests.head(input, output).cell == 0
+        and mirrors(requests, queues, input, output)
+    } else {
+      queues.packets(input, output) == was and requests.agrees_at(old_requests, input, output)
+    }
+  }
+}
+
+// There's a delivery for each of `done`, in order, with the packet that was first in `before`.
+spec fn lists_deliveries(
+  deliveries: [Delivery],
+  before: Queues,
+  matching: Matching,
+  done: PortSet,
+  now: Int,
+) -> Bool {
+  (every delivery in deliveries {
+    delivery.is_first_in(before, now)
+      and done.has(delivery.output)
+      and delivery.input == matching.source[delivery.output]
+  })
+    and (every output: Port {
+      if done.has(output) {
+        any delivery in deliveries { delivery.output == output }
+      }
+    })
+    and every k in 0..deliveries.size {
+      every earlier in 0..k { deliveries[earlier].output < deliveries[k].output }
+    }
+}
+
+spec fn is_requested(matching: Matching, requests: Requests) -> Bool {
+  every output: Port {
+    if matching.outputs.has(output) { requests.has(matching.source[output], output) }
+  }
+}
+
+proof fn finished_are_queued(
+  before: Switch,
+  advanced: Requests,
+  matching: Matching,
+  finished: PortSet,
+) {
+  require is_requested(matching, before.requests)
+  require has_crossed(before.requests, advanced, matching, matching.outputs, finished)
+  claim can_deliver(before.queues, matching, finished)
+
+  prove every output: Port {
+    mirrors(before.requests, before.queues, matching.source[output], output)
+  }
+
+  prove every output: Port {
+    is_in_order(before.queued(matching.source[output], output), before.packets_sent)
+  }
+}
+
+// `advanced` is the requests between the tick's halves, and `queues` and `requests` are at its end.
+proof fn moves_one_queue(
+  before: Switch,
+  advanced: Requests,
+  queues: Queues,
+  requests: Requests,
+  tick: Tick,
+  matching: Matching,
+  finished: PortSet,
+  input: Port,
+  output: Port,
+) {
+  require is_requested(matching, before.requests)
+  require has_crossed(before.requests, advanced, matching, matching.outputs, finished)
+  require has_delivered(before.queues, advanced, queues, requests, matching, finished)
+  require lists_crossings(tick.crossings, before.requests, matching, matching.outputs)
+  require lists_deliveries(tick.deliveries, before.queues, matching, finished, before.now + 1)
+  claim mirrors(requests, queues, input, output)
+  claim is_in_order(queues.packets(input, output), before.packets_sent)
+  claim has_moved(before, queues, requests, tick, input, output)
+
+  prove mirrors(before.requests, before.queues, input, output)
+  prove is_in_order(before.queued(input, output), before.packets_sent)
+  prove tick.pairs_up(input, output) == matching.pairs_up(input, output)
+  prove tick.delivers(input, output) == (finished.has(output) and matching.source[output] == input)
+
+  cases finished.has(output) and matching.source[output] == input
+}
+
+proof fn crosses_next_cells(before: Switch, tick: Tick, matching: Matching) {
+  require is_requested(matching, before.requests)
+  require every a: Port, b: Port {
+    if matching.outputs.has(a) and matching.pairs_up(matching.source[a], b) {
+      before.requests.same_cell(matching.source[a], a, b)
+    }
+  }
+
+  require lists_crossings(tick.crossings, before.requests, matching, matching.outputs)
+  claim tick.crossings.is_empty() == matching.outputs.is_empty()
+  claim every crossing in tick.crossings { before.has_next(crossing) } by {
+    prove mirrors(before.requests, before.queues, crossing.input, crossing.output)
+  }
+
+  claim every a in tick.crossings {
+    every b in tick.crossings {
+      if a.input == b.input { a.packet == b.packet and a.cell == b.cell }
+    }
+  }
+}
+
+proof fn leaves_no_idle_pair(before: Switch, tick: Tick, matching: Matching) {
+  require every input: Port, output: Port {
+    if before.requests.has(input, output) {
+      matching.outputs.has(output) or matching.uses_input(input)
+    }
+  }
+
+  require lists_crossings(tick.crossings, before.requests, matching, matching.outputs)
+  claim every input: Port, output: Port {
+    if before.queued(input, output).size > 0 {
+      any crossing in tick.crossings { crossing.input == input or crossing.output == output }
+    }
+  } by {
+    prove mirrors(before.requests, before.queues, input, output)
+  }
+}
+
+proof fn nothing_overtakes(before: Switch, queues: Queues, requests: Requests, tick: Tick) {
+  require every delivery in tick.deliveries { delivery.is_first_in(before.queues, before.now + 1) }
+  require every input: Port, output: Port {
+    has_moved(before, queues, requests, tick, input, output)
+  }
+
+  claim every delivery in tick.deliveries {
+    delivery.packet < before.packets_sent
+      and every packet in queues.packets(delivery.input, delivery.output) {
+        delivery.packet < packet.id
+      }
+  } by {
+    prove tick.delivers(delivery.input, delivery.output)
+    prove has_moved(before, queues, requests, tick, delivery.input, delivery.output)
+    prove is_in_order(before.queued(delivery.input, delivery.output), before.packets_sent)
+  }
+}
+
 proof fn has_one_member(set: PortSet, member: Port) {
   require set.count() == 1 and set.has(member)
   claim every port: Port { set.has(port) == (port == member) } by bits
