@@ -6,7 +6,9 @@
 
 part proofs/arbiter
 
-import ./port_set { Port, PortBytes, PortSet, PortSets, after, grows, max_ports, no_ports }
+import ./port_set {
+  Port, PortBytes, PortSet, PortSets, after, grows, max_ports, no_ports, steps_round,
+}
 import ./requests { Requests }
 import ./turns { Priorities, Round, Turns }
 
@@ -49,6 +51,42 @@ pub type Arbiter {
 
 pub fn Arbiter.new() -> Arbiter { Arbiter {} }
 
+// The input that an output grants in a tick's first round, if it has any requests.
+spec fn Arbiter.favorite(self, requests: Requests, output: Port) -> Port {
+  inputs = requests.inputs_for[output]
+  if inputs.is_empty() { 0 } else { inputs.first_from(@priorities.grant[output]) }
+}
+
+// How many more first rounds an input may refuse an output's grant. It can put off each turn that
+// comes before that output's, and that one too.
+spec fn Arbiter.refusals_left(self, input: Port, output: Port) -> Int {
+  claim 0 <= result < (max_deferrals + 1) * max_ports
+
+  (max_deferrals + 1) * steps_round(@priorities.accept[input], output)
+    + max(max_deferrals - @deferrals[input], 0)
+}
+
+// An output's priority moves past its favorite input if they're paired. Otherwise it stays, and
+// that input comes nearer to accepting it.
+pub spec fn Arbiter.has_taken_turns(
+  self,
+  before: Arbiter,
+  requests: Requests,
+  matching: Matching,
+) -> Bool {
+  every output: Port {
+    input = before.favorite(requests, output)
+    if requests.wanted.has(output) {
+      if matching.pairs_up(input, output) {
+        @priorities.grant[output] == (input + 1) % max_ports
+      } else {
+        @priorities.grant[output] == before.priorities.grant[output]
+          and @refusals_left(input, output) < before.refusals_left(input, output)
+      }
+    }
+  }
+}
+
 pub simd fn Arbiter.match_ports(edit self, requests: Requests, rounds: Rounds) -> Matching {
   // An output takes a cell only from an input that holds one for it.
   claim every output in 0..max_ports {
@@ -75,6 +113,8 @@ pub simd fn Arbiter.match_ports(edit self, requests: Requests, rounds: Rounds) -
     }
   }
 
+  claim @has_taken_turns(old self, requests, result)
+
   // Each round adds a pair, so the rounds end. There's at least one if anything is requested.
   claim terminates
   claim result.outputs.is_empty() == requests.is_empty()
@@ -90,45 +130,91 @@ pub simd fn Arbiter.match_ports(edit self, requests: Requests, rounds: Rounds) -
   // The open outputs are the idle ones that have a request.
   var open = requests.wanted, idle_inputs = PortSet.below(max_ports), outputs = no_ports
   var count: Size = 0
+  spec start = self
+  spec var first = self
+  spec var first_paired = no_ports
   while not open.is_empty() {
     invariant @is_sound(requests, outputs, idle_inputs)
     invariant @is_ready(requests, outputs, idle_inputs, open)
     invariant count <= outputs.size()
     invariant if rounds is :at_most(limit) { count < limit }
-    invariant if count == 0 { open == requests.wanted } else { not requests.is_empty() }
+    invariant if count == 0 {
+      self == start
+        and outputs == no_ports
+        and open == requests.wanted
+        and idle_inputs == PortSet.below(max_ports)
+    }
+
+    invariant if count > 0 {
+      not requests.is_empty() and @keeps_first_round(first, first_paired, outputs)
+    }
+
+    invariant if count > 0 { first.ends_first_round(start, requests, first_paired) }
     decreases max_ports - count
 
-    spec before = self
-    is_first_round = count == 0
+    @run_round(requests, count == 0, open, edit outputs, edit idle_inputs)
+    spec first = if count == 0 { self } else { first }
+    spec first_paired = if count == 0 { outputs } else { first_paired }
     count += 1
-    var turns = @round.take_turns(open, @priorities, requests.multicast)
-    deferred = @favor_older_cells(requests, is_first_round, edit turns, proof_only(open))
-    joined = @share_cells(requests, turns, open.without(turns.picked))
-    proof round_is_sound(before, self, requests, outputs, idle_inputs, open, turns, joined)
-    spec added = @round.choice[@round.source[open.first_from(0)]]
-    proof grows(outputs, outputs.union(turns.picked).union(joined), added)
-    outputs = outputs.union(turns.picked).union(joined)
-
-    // Priorities move only in the first round. Otherwise a pair that's made late could move one
-    // past a queue that's waiting for its turn, every time.
-    if is_first_round { @move_priorities(outputs, turns.inputs, deferred) }
-    idle_inputs = idle_inputs.without(turns.inputs)
-    prove @is_sound(requests, outputs, idle_inputs)
     if open.without(outputs).is_empty() or (rounds is :at_most(limit) and count >= limit) { break }
 
     open = @request_again(requests, idle_inputs).without(outputs)
   }
 
   prove @is_sound(requests, outputs, idle_inputs)
-  prove if rounds is :to_completion {
-    every input: Port, output: Port {
-      if requests.has(input, output) and idle_inputs.has(input) { outputs.has(output) }
-    }
-  }
-
+  prove if rounds is :to_completion { overlooks_nothing(requests, outputs, idle_inputs, no_ports) }
   matching = Matching { outputs, source: @round.source, rounds: count }
   proof sound_matching(self, requests, idle_inputs, matching)
+  proof if count > 0 {
+    later_rounds_are_fair(start, first, self, requests, first_paired, matching)
+  }
+
   matching
+}
+
+// Pairs some of the `open` outputs, which join `outputs`, and takes their inputs out of
+// `idle_inputs`.
+inline fn Arbiter.run_round(
+  edit self,
+  requests: Requests,
+  is_first_round: Bool,
+  open: PortSet,
+  edit outputs: PortSet,
+  edit idle_inputs: PortSet,
+) {
+  proved require not open.is_empty() and @is_sound(requests, outputs, idle_inputs)
+  proved require @is_ready(requests, outputs, idle_inputs, open)
+  proved require if is_first_round {
+    outputs == no_ports and open == requests.wanted and idle_inputs == PortSet.below(max_ports)
+  }
+
+  claim @is_sound(requests, outputs, idle_inputs)
+  claim overlooks_nothing(requests, outputs, idle_inputs, open.without(outputs))
+  claim outputs.size() > (old outputs).size()
+  claim if is_first_round { @ends_first_round(old self, requests, outputs) }
+  claim if not is_first_round { @keeps_first_round(old self, old outputs, outputs) }
+
+  var turns = @round.take_turns(open, @priorities, requests.multicast)
+  spec in_turn = @round
+  prove every output: Port {
+    turns.multicast.has(output)
+      == (open.has(output) and requests.multicast[in_turn.source[output]].has(output))
+  }
+
+  deferred = @favor_older_cells(requests, is_first_round, edit turns, proof_only(open))
+  joined = @share_cells(requests, turns, open.without(turns.picked))
+  proof round_is_sound(old self, self, requests, outputs, idle_inputs, open, turns, joined)
+  spec added = @round.choice[@round.source[open.first_from(0)]]
+  proof grows(outputs, outputs.union(turns.picked).union(joined), added)
+  outputs = outputs.union(turns.picked).union(joined)
+  idle_inputs = idle_inputs.without(turns.inputs)
+
+  // Priorities move only in the first round. Otherwise a pair that's made late could move one past
+  // a queue that's waiting for its turn, every time.
+  if is_first_round {
+    @move_priorities(outputs, turns.inputs, deferred)
+    proof first_round_is_fair(old self, in_turn, self, requests, turns, deferred, joined)
+  }
 }
 
 // Gathers the next round's requests, and returns the outputs that have any.
@@ -168,6 +254,7 @@ inline fn Arbiter.favor_older_cells(
   }
 
   claim @round.picks_one_each(open, turns)
+  claim @defers_only(old @round, result, is_first_round)
 
   var deferred = no_ports
   for rival in turns.rivals.members() {
@@ -176,6 +263,7 @@ inline fn Arbiter.favor_older_cells(
     }
 
     invariant @round.picks_one_each(open, turns)
+    invariant @defers_only(old @round, deferred, is_first_round)
 
     input = @round.source[rival]
     chosen = @round.choice[input]
@@ -220,6 +308,10 @@ inline fn Arbiter.share_cells(
     }
   }
 
+  claim every output: Port {
+    if may_join(requests, @round, turns, unpaired, output) { result.has(output) }
+  }
+
   var count = 0
   for output in turns.picked.intersection(turns.multicast).members() {
     invariant every o: Port {
@@ -227,6 +319,13 @@ inline fn Arbiter.share_cells(
     }
 
     invariant 0 <= count <= max_ports
+    invariant every o: Port {
+      if may_join(requests, @round, turns, unpaired, o)
+          and not _rest.left.has(@round.choice[@round.source[o]]) {
+        any k in 0..count { @sharers[k].lists(@round, o) }
+      }
+    }
+
     invariant every k in 0..count { @sharers[k].may_share(requests, @round, turns, unpaired) }
 
     others = requests.likely_to_share(@round.source[output], output).intersection(unpaired)
@@ -238,6 +337,12 @@ inline fn Arbiter.share_cells(
   while at < count {
     decreases (count - at, @sharers[min(at, max_ports - 1)].others.bits())
     invariant at >= 0
+    invariant every o: Port {
+      if may_join(requests, @round, turns, unpaired, o) and not joined.has(o) {
+        any k in at..count { @sharers[k].lists(@round, o) }
+      }
+    }
+
     invariant every k in 0..count { @sharers[k].may_share(requests, @round, turns, unpaired) }
     invariant @offers_picked_cells(old self, requests, turns)
     invariant every output: Port {
@@ -261,6 +366,8 @@ inline fn Arbiter.share_cells(
 
 // Moves each paired port's priority past its partner, unless it's an input that put off a turn.
 inline fn Arbiter.move_priorities(edit self, outputs: PortSet, inputs: PortSet, deferred: PortSet) {
+  claim @has_moved_priorities(old self, outputs, inputs, deferred)
+
   in_turn = inputs.without(deferred)
   edit grant = @priorities.grant
   edit accept = @priorities.accept

@@ -38,6 +38,12 @@ pub type Requests {
   claim every input: Port, output: Port {
     if @multicast[input].has(output) { @has(input, output) }
   }
+  claim @tags.size == @heads.size
+  claim every input in 0..@heads.size {
+    every output: Port {
+      @tags[input][output] == u8.wrap(@heads[input][output].packet)
+    }
+  }
 
 pub fn Requests.new(ports: Size = max_ports) -> Requests {
   claim every input: Port, output: Port { not result.has(input, output) }
@@ -69,8 +75,7 @@ pub spec fn Requests.differs_only_at(self, before: Requests, input: Port, output
 // Whether one cell is next from the input to both outputs.
 pub spec fn Requests.same_cell(self, input: Port, a: Port, b: Port) -> Bool {
   a == b
-    or (input < @heads.size
-      and @multicast[input].has(a)
+    or (@multicast[input].has(a)
       and @multicast[input].has(b)
       and @heads[input][a].packet == @heads[input][b].packet
       and @heads[input][a].cell == @heads[input][b].cell)
@@ -130,6 +135,14 @@ pub fn Requests.crossed(self, input: Port, output: Port) -> Int {
 
 // Every output that needs the same multicast cell next as this one does, and perhaps a few others.
 pub inline fn Requests.likely_to_share(self, input: Port, output: Port) -> PortSet {
+  claim every other: Port {
+    if result.has(other) { @multicast[input].has(other) }
+  }
+
+  claim every other: Port {
+    if other != output and @same_cell(input, output, other) { result.has(other) }
+  }
+
   tags = @tags[input]
   PortSet.of(other => tags[other] == tags[output]).intersection(@multicast[input])
 }
