@@ -87,6 +87,21 @@ pub spec fn Arbiter.has_taken_turns(
   }
 }
 
+// A countdown for a request, which every tick that doesn't serve it lowers. Its digits are how far
+// the output's priority is from this input, how far it is from its favorite input, and how often
+// that one may still refuse. A digit rises only when one before it falls.
+pub spec fn Arbiter.ticks_left(self, requests: Requests, input: Port, output: Port) -> Int {
+  opaque
+
+  claim 0 <= result < 1_048_576
+
+  start = @priorities.grant[output]
+  favorite = @favorite(requests, output)
+  (steps_round(start, input) * max_ports + steps_round(start, favorite)) * (max_deferrals + 1)
+      * max_ports
+    + @refusals_left(favorite, output)
+}
+
 pub simd fn Arbiter.match_ports(edit self, requests: Requests, rounds: Rounds) -> Matching {
   // An output takes a cell only from an input that holds one for it.
   claim every output in 0..max_ports {

@@ -8,7 +8,7 @@ pub module
 
 part proofs/crossbar
 
-import ./arbiter { Arbiter, Matching }
+import ./arbiter { Arbiter, Matching, newcomers_keep_countdown, turn_comes_nearer }
 import ./port_set { Port, PortSet, max_ports, no_ports }
 import ./queue { Contents, Packet, Queues, cells_for, cells_in }
 import ./requests { Head, Requests }
@@ -116,6 +116,20 @@ spec fn Switch.crossed(self, input: Port, output: Port) -> Int {
   @requests.head(input, output).cell
 }
 
+// The most ticks that may pass before the one in which a queue's next cell crosses.
+spec fn Switch.ticks_left(self, input: Port, output: Port) -> Int {
+  @arbiter.ticks_left(@requests, input, output)
+}
+
+// No queue that held a packet before has had its countdown raised.
+spec fn Switch.keeps_countdowns(self, before: Switch) -> Bool {
+  every input: Port, output: Port {
+    if before.queued(input, output).size > 0 {
+      @ticks_left(input, output) <= before.ticks_left(input, output)
+    }
+  }
+}
+
 spec fn mirrors(requests: Requests, queues: Queues, input: Port, output: Port) -> Bool {
   packets = queues.packets(input, output)
   head = requests.head(input, output)
@@ -163,6 +177,7 @@ pub inline fn Switch.send(edit self, input: Int, output: Int, bytes: [u8]) -> ig
   claim succeeds == (0 <= input < @ports and 0 <= output < @ports)
   claim if fails { identical(self, old self) }
   claim if succeeds { @has_queued(old self, result, input, [output], bytes) }
+  claim @keeps_countdowns(old self)
 
   from = @input_port(input)
   to = @output_port(output)
@@ -172,6 +187,7 @@ pub inline fn Switch.send(edit self, input: Int, output: Int, bytes: [u8]) -> ig
   @queues.prefetch_chain(from, to)
   packet = @new_packet(bytes.size, :unicast(bytes))
   @push(from, to, packet)
+  proof longer_queues_keep_countdowns(old self, self)
   @packets_sent - 1
 }
 
@@ -185,6 +201,7 @@ pub fn Switch.multicast(edit self, input: Int, outputs: [Int], bytes: [u8]) -> i
       and every output in outputs { 0 <= output < @ports })
   claim if fails { identical(self, old self) }
   claim if succeeds { @has_queued(old self, result, input, outputs, bytes) }
+  claim @keeps_countdowns(old self)
 
   from = @input_port(input)
   var to = no_ports
@@ -221,6 +238,7 @@ pub fn Switch.multicast(edit self, input: Int, outputs: [Int], bytes: [u8]) -> i
     @push(from, output, packet)
   }
 
+  proof longer_queues_keep_countdowns(old self, self)
   packet.id
 }
 
@@ -324,6 +342,13 @@ pub fn Switch.tick(edit self) -> ignorable Tick {
       and every packet in @queued(delivery.input, delivery.output) { delivery.packet < packet.id }
   }
 
+  // No queue waits forever. It's served before its countdown runs out, which sending can't put off.
+  claim every input: Port, output: Port {
+    if before.queued(input, output).size > 0 and not result.pairs_up(input, output) {
+      @ticks_left(input, output) < before.ticks_left(input, output)
+    }
+  }
+
   // A tick ends, and moves a cell if there's one to move.
   claim terminates
   claim result.crossings.is_empty() == before.is_empty()
@@ -351,6 +376,7 @@ pub fn Switch.tick(edit self) -> ignorable Tick {
     crosses_next_cells(before, tick, matching)
     if @rounds is :to_completion { leaves_no_idle_pair(before, tick, matching) }
     nothing_overtakes(before, @queues, @requests, tick)
+    counts_down(before, @arbiter, advanced, @queues, @requests, tick, matching, finished)
   }
 
   tick

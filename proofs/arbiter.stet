@@ -340,3 +340,62 @@ proof fn later_rounds_are_fair(
 
   unfold first.ends_first_round(start, requests, first_paired)
 }
+
+// A tick that passes a request over brings its turn nearer. `later` is the requests after that
+// tick.
+pub proof fn turn_comes_nearer(
+  before: Arbiter,
+  after: Arbiter,
+  requests: Requests,
+  later: Requests,
+  matching: Matching,
+  input: Port,
+  output: Port,
+) {
+  require after.has_taken_turns(before, requests, matching)
+  require requests.has(input, output) and not matching.pairs_up(input, output)
+  require every other: Port {
+    matching.pairs_up(other, output) or later.has(other, output) == requests.has(other, output)
+  }
+
+  require every other: Port {
+    if later.has(other, output) { requests.has(other, output) }
+  }
+
+  claim after.ticks_left(later, input, output) < before.ticks_left(requests, input, output)
+
+  spec favorite = before.favorite(requests, output)
+  spec start = before.priorities.grant[output]
+  unfold after.ticks_left(later, input, output)
+  unfold before.ticks_left(requests, input, output)
+  prove requests.has(favorite, output) and steps_round(start, favorite) <= steps_round(start, input)
+  if matching.pairs_up(favorite, output) {
+    prove steps_round(after.priorities.grant[output], input) < steps_round(start, input)
+  } else {
+    prove later.has(favorite, output) and later.has(after.favorite(later, output), output)
+    prove after.favorite(later, output) == favorite
+  }
+}
+
+// New requests never put off one that's already there for longer than its countdown.
+pub proof fn newcomers_keep_countdown(
+  arbiter: Arbiter,
+  requests: Requests,
+  later: Requests,
+  input: Port,
+  output: Port,
+) {
+  require requests.has(input, output)
+  require every other: Port {
+    if requests.has(other, output) { later.has(other, output) }
+  }
+
+  claim arbiter.ticks_left(later, input, output) <= arbiter.ticks_left(requests, input, output)
+
+  spec start = arbiter.priorities.grant[output]
+  unfold arbiter.ticks_left(later, input, output)
+  unfold arbiter.ticks_left(requests, input, output)
+  prove later.has(arbiter.favorite(requests, output), output)
+  prove steps_round(start, arbiter.favorite(later, output))
+    <= steps_round(start, arbiter.favorite(requests, output))
+}

@@ -212,6 +212,56 @@ proof fn nothing_overtakes(before: Switch, queues: Queues, requests: Requests, t
   }
 }
 
+proof fn counts_down(
+  before: Switch,
+  after: Arbiter,
+  advanced: Requests,
+  queues: Queues,
+  requests: Requests,
+  tick: Tick,
+  matching: Matching,
+  finished: PortSet,
+) {
+  require after.has_taken_turns(before.arbiter, before.requests, matching)
+  require is_requested(matching, before.requests)
+  require has_crossed(before.requests, advanced, matching, matching.outputs, finished)
+  require has_delivered(before.queues, advanced, queues, requests, matching, finished)
+  require lists_crossings(tick.crossings, before.requests, matching, matching.outputs)
+  claim every input: Port, output: Port {
+    if before.queued(input, output).size > 0 and not tick.pairs_up(input, output) {
+      after.ticks_left(requests, input, output) < before.ticks_left(input, output)
+    }
+  } by {
+    prove mirrors(before.requests, before.queues, input, output)
+    turn_comes_nearer(before.arbiter, after, before.requests, requests, matching, input, output)
+  }
+}
+
+proof fn longer_queues_keep_countdowns(before: Switch, after: Switch) {
+  require after.arbiter == before.arbiter
+  require every input: Port, output: Port {
+    after.queued(input, output).size >= before.queued(input, output).size
+  }
+
+  claim after.keeps_countdowns(before)
+
+  prove every input: Port, output: Port {
+    if before.requests.has(input, output) { after.requests.has(input, output) }
+  } by {
+    prove mirrors(before.requests, before.queues, input, output)
+    prove mirrors(after.requests, after.queues, input, output)
+  }
+
+  prove every input: Port, output: Port {
+    if before.queued(input, output).size > 0 {
+      after.ticks_left(input, output) <= before.ticks_left(input, output)
+    }
+  } by {
+    prove mirrors(before.requests, before.queues, input, output)
+    newcomers_keep_countdown(before.arbiter, before.requests, after.requests, input, output)
+  }
+}
+
 proof fn has_one_member(set: PortSet, member: Port) {
   require set.count() == 1 and set.has(member)
   claim every port: Port { set.has(port) == (port == member) } by bits
