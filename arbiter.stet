@@ -132,6 +132,7 @@ pub simd fn Arbiter.match_ports(edit self, requests: Requests, rounds: Rounds) -
 
   // Each round adds a pair, so the rounds end. There's at least one if anything is requested.
   claim terminates
+  claim never panics
   claim result.outputs.is_empty() == requests.is_empty()
   claim result.rounds <= result.outputs.size()
   claim if rounds is :at_most(limit) { result.rounds <= limit }
@@ -268,6 +269,10 @@ inline fn Arbiter.favor_older_cells(
     if turns.rivals.has(output) { open.has(output) }
   }
 
+  proved require every output: Port {
+    if open.has(output) { requests.has(@round.source[output], output) }
+  }
+
   claim @round.picks_one_each(open, turns)
   claim @defers_only(old @round, result, is_first_round)
 
@@ -335,6 +340,11 @@ inline fn Arbiter.share_cells(
 
     invariant 0 <= count <= max_ports
     invariant every o: Port {
+      if _rest.left.has(o) { count <= o }
+    }
+
+    invariant every k in 0..count { not @sharers[k].others.is_empty() }
+    invariant every o: Port {
       if may_join(requests, @round, turns, unpaired, o)
           and not _rest.left.has(@round.choice[@round.source[o]]) {
         any k in 0..count { @sharers[k].lists(@round, o) }
@@ -343,6 +353,7 @@ inline fn Arbiter.share_cells(
 
     invariant every k in 0..count { @sharers[k].may_share(requests, @round, turns, unpaired) }
 
+    prove requests.has(@round.source[output], output)
     others = requests.likely_to_share(@round.source[output], output).intersection(unpaired)
     @sharers[count] = Sharers { output, others }
     count += Int(not others.is_empty())
@@ -352,6 +363,7 @@ inline fn Arbiter.share_cells(
   while at < count {
     decreases (count - at, @sharers[min(at, max_ports - 1)].others.bits())
     invariant at >= 0
+    invariant every k in at..count { not @sharers[k].others.is_empty() }
     invariant every o: Port {
       if may_join(requests, @round, turns, unpaired, o) and not joined.has(o) {
         any k in at..count { @sharers[k].lists(@round, o) }
@@ -381,6 +393,10 @@ inline fn Arbiter.share_cells(
 
 // Moves each paired port's priority past its partner, unless it's an input that put off a turn.
 inline fn Arbiter.move_priorities(edit self, outputs: PortSet, inputs: PortSet, deferred: PortSet) {
+  proved require every input: Port {
+    if deferred.has(input) { @deferrals[input] < max_deferrals }
+  }
+
   claim @has_moved_priorities(old self, outputs, inputs, deferred)
 
   in_turn = inputs.without(deferred)

@@ -101,7 +101,10 @@ pub type Switch {
   claim every input: Port, output: Port { mirrors(@requests, @queues, input, output) }
   // Packets wait in the order that they were sent.
   claim every input: Port, output: Port { is_in_order(@queued(input, output), @packets_sent) }
-  // Nothing else adds, moves or drops a packet, or sets the clock.
+  claim every method {
+    @ports == old @ports and @cell_size == old @cell_size and @rounds == old @rounds
+  }
+  // Only these three add, move or drop a packet, or set the clock.
   claim every pub method except [send, multicast, tick] {
     identical(self, Switch { ..old self, waits: @waits })
   }
@@ -155,6 +158,8 @@ pub fn Switch.new(
   cell_size: CellSize = 64,
   rounds: Rounds = :to_completion,
 ) -> Switch {
+  claim result.ports == ports and result.cell_size == cell_size and result.rounds == rounds
+  claim result.now == 0 and result.packets_sent == 0
   claim every input: Port, output: Port { result.queued(input, output) == [] }
 
   Switch {
