@@ -150,19 +150,15 @@ pub simd fn Arbiter.match_ports(edit self, requests: Requests, rounds: Rounds) -
   spec var first = self
   spec var first_paired = no_ports
   while not open.is_empty() {
+    // The pairs so far keep the rules, and the round has every request that could still be met.
     invariant @is_sound(requests, outputs, idle_inputs)
     invariant @is_ready(requests, outputs, idle_inputs, open)
     invariant count <= outputs.size()
-    invariant if rounds is :at_most(limit) { count < limit }
     invariant if count == 0 {
       self == start
         and outputs == no_ports
         and open == requests.wanted
         and idle_inputs == PortSet.below(max_ports)
-    }
-
-    invariant if count > 0 {
-      not requests.is_empty() and @keeps_first_round(first, first_paired, outputs)
     }
 
     invariant if count > 0 { first.ends_first_round(start, requests, first_paired) }
@@ -177,7 +173,6 @@ pub simd fn Arbiter.match_ports(edit self, requests: Requests, rounds: Rounds) -
     open = @request_again(requests, idle_inputs).without(outputs)
   }
 
-  prove @is_sound(requests, outputs, idle_inputs)
   prove if rounds is :to_completion { overlooks_nothing(requests, outputs, idle_inputs, no_ports) }
   matching = Matching { outputs, source: @round.source, rounds: count }
   proof sound_matching(self, requests, idle_inputs, matching)
@@ -282,9 +277,6 @@ inline fn Arbiter.favor_older_cells(
       if _rest.left.has(output) { open.has(output) }
     }
 
-    invariant @round.picks_one_each(open, turns)
-    invariant @defers_only(old @round, deferred, is_first_round)
-
     input = @round.source[rival]
     chosen = @round.choice[input]
     heads = requests.heads[input]
@@ -343,7 +335,6 @@ inline fn Arbiter.share_cells(
       if _rest.left.has(o) { count <= o }
     }
 
-    invariant every k in 0..count { not @sharers[k].others.is_empty() }
     invariant every o: Port {
       if may_join(requests, @round, turns, unpaired, o)
           and not _rest.left.has(@round.choice[@round.source[o]]) {
@@ -351,9 +342,6 @@ inline fn Arbiter.share_cells(
       }
     }
 
-    invariant every k in 0..count { @sharers[k].may_share(requests, @round, turns, unpaired) }
-
-    prove requests.has(@round.source[output], output)
     others = requests.likely_to_share(@round.source[output], output).intersection(unpaired)
     @sharers[count] = Sharers { output, others }
     count += Int(not others.is_empty())
@@ -362,7 +350,6 @@ inline fn Arbiter.share_cells(
   var joined = no_ports, at = 0
   while at < count {
     decreases (count - at, @sharers[min(at, max_ports - 1)].others.bits())
-    invariant at >= 0
     invariant every k in at..count { not @sharers[k].others.is_empty() }
     invariant every o: Port {
       if may_join(requests, @round, turns, unpaired, o) and not joined.has(o) {
@@ -371,12 +358,6 @@ inline fn Arbiter.share_cells(
     }
 
     invariant every k in 0..count { @sharers[k].may_share(requests, @round, turns, unpaired) }
-    invariant @offers_picked_cells(old self, requests, turns)
-    invariant every output: Port {
-      if joined.has(output) {
-        unpaired.has(output) and @on_offer[output].has(@round.source[output])
-      }
-    }
 
     edit sharers = @sharers[at]
     other = sharers.others.take_first()

@@ -229,7 +229,6 @@ pub fn Switch.multicast(edit self, input: Int, outputs: [Int], bytes: [u8]) -> i
       if _rest.left.has(o) { to.has(o) }
     }
 
-    invariant @packets_sent == packet.id + 1
     invariant every i: Port, o: Port {
       @crossed(i, o) == (old self).crossed(i, o)
         and @queued(i, o)
@@ -562,10 +561,10 @@ pub fn Switch.queued_cells(self, input: Int, output: Int) -> Int fails Problem {
 pub fn Switch.is_empty(self) -> Bool {
   claim result == every input: Port, output: Port { @queued(input, output) == [] }
 
+  // If anything is requested, this queue holds a packet.
   proof if not @requests.is_empty() {
     output = @requests.wanted.first_from(0)
     input = @requests.inputs_for[output].first_from(0)
-    prove mirrors(@requests, @queues, input, output)
     prove @queued(input, output).size > 0
   }
 

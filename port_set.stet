@@ -60,7 +60,6 @@ pub proof fn grows(set: PortSet, larger: PortSet, added: Port) {
 
   spec ports = range_list(0, max_ports)
   count_differs_at(ports, added, port => set.has(port), port => set.has(port) or port == added)
-  prove ports.count(port => set.has(port) or port == added) <= ports.count(port => larger.has(port))
 }
 
 pub fn PortSet.add(edit self, port: Port) {

@@ -136,7 +136,6 @@ pub fn Queues.cells(self, input: Port, output: Port) -> Int {
   proved require input < @ports and output < @ports
   claim result == cells_in(@packets(input, output))
 
-  proof own_index(@ports, input, output)
   @pool.chains[input * @ports + output].cells
 }
 
@@ -144,7 +143,6 @@ pub fn Queues.first(self, input: Port, output: Port) -> read Packet? {
   proved require input < @ports and output < @ports
   claim result == @packets(input, output).first()
 
-  proof own_index(@ports, input, output)
   first = @pool.chains[input * @ports + output].first
   if first == no_slot { none } else { @pool.slots[first].packet }
 }
@@ -172,7 +170,6 @@ pub inline fn Queues.pop(edit self, input: Port, output: Port) -> Packet {
   claim (old self).packets(input, output) == [result] + @packets(input, output)
   claim @differs_only_at(old self, input, output)
 
-  proof own_index(@ports, input, output)
   at = input * @ports + output
   packet = @pool.unlink(at)
   edit chain = @pool.chains[at]

@@ -71,8 +71,6 @@ pub fn Tape.write(edit self, bytes: [u8]) {
 
   var left = bytes
   while not left.is_empty() {
-    invariant every chunk in @chunks.items() { chunk.size > 0 }
-    invariant if @chunks.is_empty() { @read_at == 0 } else { 0 <= @read_at < @chunks[0].size }
     invariant joined(@chunks.items()) + left == joined(old @chunks.items()) + bytes
     decreases left.size
 
@@ -105,7 +103,6 @@ pub fn Tape.read(edit self, size: Size) -> List<u8> {
   var bytes = List<u8>()
   bytes.reserve_exact(size)
   while bytes.size < size {
-    invariant bytes.size <= size and old @unread() == bytes + @unread()
     decreases size - bytes.size
 
     piece = @chunks[0][@read_at..].first_items(size - bytes.size)

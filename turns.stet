@@ -283,8 +283,6 @@ inline fn steps_to_first(sets: PortSets, starts: PortBytes) -> [Steps; max_ports
   // It rotates left, since a rotation to the right takes more vector instructions.
   for port in 0..max_ports { back[port] = (max_ports - starts[port]) % max_ports }
   for port in 0..max_ports {
-    invariant every p in 0..port { is_steps_to_first(sets[p], starts[p], steps[p]) }
-
     proof rotating_finds_first(sets[port], starts[port], back[port])
     steps[port] = u8(sets[port].bits().rotate_left(back[port]).trailing_zeros())
   }
@@ -301,12 +299,6 @@ inline fn by_input(outputs: PortSet, source: PortBytes) -> PortSets {
 
   var with_bit = [u64(0); 6]
   for bit in 0..6 {
-    invariant every b in 0..bit {
-      every o: Port {
-        PortSet(with_bit[b]).has(o) == (source[o] & (u8(1) << b) != 0)
-      }
-    }
-
     with_bit[bit] = PortSet.of(output => source[output] & (u8(1) << bit) != 0).bits()
   }
 

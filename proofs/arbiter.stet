@@ -310,13 +310,9 @@ proof fn first_round_is_fair(
     if open.has(output) { after.answers_first_grant(start, requests, paired, output) }
   } by {
     input = in_turn.source[output]
-    prove requests.has(start.favorite(requests, output), output)
-    prove input == start.favorite(requests, output)
     prove paired.has(output)
       or after.refusals_left(input, output) < start.refusals_left(input, output)
   }
-
-  unfold after.ends_first_round(start, requests, paired)
 }
 
 proof fn later_rounds_are_fair(
@@ -337,8 +333,6 @@ proof fn later_rounds_are_fair(
   }
 
   claim end.has_taken_turns(start, requests, matching)
-
-  unfold first.ends_first_round(start, requests, first_paired)
 }
 
 // A tick that passes a request over brings its turn nearer. `later` is the requests after that
@@ -365,14 +359,12 @@ pub proof fn turn_comes_nearer(
   claim after.ticks_left(later, input, output) < before.ticks_left(requests, input, output)
 
   spec favorite = before.favorite(requests, output)
-  spec start = before.priorities.grant[output]
-  unfold after.ticks_left(later, input, output)
-  unfold before.ticks_left(requests, input, output)
-  prove requests.has(favorite, output) and steps_round(start, favorite) <= steps_round(start, input)
   if matching.pairs_up(favorite, output) {
-    prove steps_round(after.priorities.grant[output], input) < steps_round(start, input)
+    // The favorite was nearer than this input, so the priority hasn't passed it.
+    prove steps_round(after.priorities.grant[output], input)
+      < steps_round(before.priorities.grant[output], input)
   } else {
-    prove later.has(favorite, output) and later.has(after.favorite(later, output), output)
+    // The output has lost no nearer request, and gained none.
     prove after.favorite(later, output) == favorite
   }
 }
@@ -392,10 +384,5 @@ pub proof fn newcomers_keep_countdown(
 
   claim arbiter.ticks_left(later, input, output) <= arbiter.ticks_left(requests, input, output)
 
-  spec start = arbiter.priorities.grant[output]
-  unfold arbiter.ticks_left(later, input, output)
   unfold arbiter.ticks_left(requests, input, output)
-  prove later.has(arbiter.favorite(requests, output), output)
-  prove steps_round(start, arbiter.favorite(later, output))
-    <= steps_round(start, arbiter.favorite(requests, output))
 }

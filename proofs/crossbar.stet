@@ -117,14 +117,6 @@ proof fn finished_are_queued(
   require is_requested(matching, before.requests)
   require has_crossed(before.requests, advanced, matching, matching.outputs, finished)
   claim can_deliver(before.queues, matching, finished)
-
-  prove every output: Port {
-    mirrors(before.requests, before.queues, matching.source[output], output)
-  }
-
-  prove every output: Port {
-    is_in_order(before.queued(matching.source[output], output), before.packets_sent)
-  }
 }
 
 // `advanced` is the requests between the tick's halves, and `queues` and `requests` are at its end.
@@ -152,8 +144,6 @@ proof fn moves_one_queue(
   prove is_in_order(before.queued(input, output), before.packets_sent)
   prove tick.pairs_up(input, output) == matching.pairs_up(input, output)
   prove tick.delivers(input, output) == (finished.has(output) and matching.source[output] == input)
-
-  cases finished.has(output) and matching.source[output] == input
 }
 
 proof fn crosses_next_cells(before: Switch, tick: Tick, matching: Matching) {
@@ -166,9 +156,7 @@ proof fn crosses_next_cells(before: Switch, tick: Tick, matching: Matching) {
 
   require lists_crossings(tick.crossings, before.requests, matching, matching.outputs)
   claim tick.crossings.is_empty() == matching.outputs.is_empty()
-  claim every crossing in tick.crossings { before.has_next(crossing) } by {
-    prove mirrors(before.requests, before.queues, crossing.input, crossing.output)
-  }
+  claim every crossing in tick.crossings { before.has_next(crossing) }
 
   claim every a in tick.crossings {
     every b in tick.crossings {
@@ -189,8 +177,6 @@ proof fn leaves_no_idle_pair(before: Switch, tick: Tick, matching: Matching) {
     if before.queued(input, output).size > 0 {
       any crossing in tick.crossings { crossing.input == input or crossing.output == output }
     }
-  } by {
-    prove mirrors(before.requests, before.queues, input, output)
   }
 }
 
@@ -206,9 +192,7 @@ proof fn nothing_overtakes(before: Switch, queues: Queues, requests: Requests, t
         delivery.packet < packet.id
       }
   } by {
-    prove tick.delivers(delivery.input, delivery.output)
     prove has_moved(before, queues, requests, tick, delivery.input, delivery.output)
-    prove is_in_order(before.queued(delivery.input, delivery.output), before.packets_sent)
   }
 }
 
@@ -246,18 +230,10 @@ proof fn longer_queues_keep_countdowns(before: Switch, after: Switch) {
   claim after.keeps_countdowns(before)
 
   prove every input: Port, output: Port {
-    if before.requests.has(input, output) { after.requests.has(input, output) }
-  } by {
-    prove mirrors(before.requests, before.queues, input, output)
-    prove mirrors(after.requests, after.queues, input, output)
-  }
-
-  prove every input: Port, output: Port {
     if before.queued(input, output).size > 0 {
       after.ticks_left(input, output) <= before.ticks_left(input, output)
     }
   } by {
-    prove mirrors(before.requests, before.queues, input, output)
     newcomers_keep_countdown(before.arbiter, before.requests, after.requests, input, output)
   }
 }

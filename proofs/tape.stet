@@ -4,8 +4,6 @@ part of tape
 proof fn first_chunk(chunks: [List<u8>]) {
   require chunks.size > 0
   claim joined(chunks) == chunks[0] + joined(chunks[1..])
-
-  prove chunks == [chunks[0]] + chunks[1..]
 }
 
 proof fn extends_last(before: [List<u8>], after: [List<u8>], bytes: [u8]) {
@@ -15,9 +13,6 @@ proof fn extends_last(before: [List<u8>], after: [List<u8>], bytes: [u8]) {
   require after[..last] == before[..last] and after[last] == before[last] + bytes
 
   claim joined(after) == joined(before) + bytes
-
-  prove before == before[..last] + [before[last]]
-  prove after == before[..last] + [after[last]]
 }
 
 // If a number can be read from the start of the tape without leaving its chunk, it's the one that
@@ -28,10 +23,8 @@ proof fn reads_whole_number(chunk: [u8], tape: [u8], number: Int) {
   require leb128.end(chunk, 0) > 0
   claim leb128.end(chunk, 0) == written(number).size and leb128.first(chunk) == number
 
+  // Only a number's last byte is below 128, so the read can't have stopped before that.
   continues(number)
-  ends_on_low_byte(chunk, 0)
-  prove written(number).size <= chunk.size
-  leb128.reads_back(chunk, u64(number))
 }
 
 proof fn continues(number: Int) {
@@ -39,11 +32,4 @@ proof fn continues(number: Int) {
   claim every at in 0..written(number).size - 1 { written(number)[at] >= 128 }
 
   if number >= 128 { continues(number / 128) }
-}
-
-proof fn ends_on_low_byte(bytes: [u8], from: Int) {
-  decreases 10 - from
-  claim if leb128.end(bytes, from) > 0 { bytes[leb128.end(bytes, from) - 1] < 128 }
-
-  if 0 <= from < 10 { ends_on_low_byte(bytes, from + 1) }
 }

@@ -32,12 +32,8 @@ spec fn agreeing(a: u64, b: u64, c: u64, number: Int) -> u64 {
 proof fn three_bits_agree(a: u64, b: u64, c: u64, number: Int, lane: Port) {
   require 0 <= number < 8
   claim PortSet(agreeing(a, b, c, number)).has(lane)
-      == (number
-        == Int(PortSet(a).has(lane))
-          + 2 * Int(PortSet(b).has(lane))
-          + 4 * Int(PortSet(c).has(lane))) by {
-    cases number
-  }
+    == (number
+      == Int(PortSet(a).has(lane)) + 2 * Int(PortSet(b).has(lane)) + 4 * Int(PortSet(c).has(lane)))
 }
 
 proof fn six_bits_agree(
