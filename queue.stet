@@ -132,14 +132,14 @@ pub fn Queues.new(ports: Size) -> Queues {
 }
 
 // The cells in a queue's packets, including those of its first packet that have crossed.
-pub fn Queues.cells(self, input: Port, output: Port) -> Int {
+internal fn Queues.cells(self, input: Port, output: Port) -> Int {
   proved require input < @ports and output < @ports
   claim result == cells_in(@packets(input, output))
 
   @pool.chains[input * @ports + output].cells
 }
 
-pub fn Queues.first(self, input: Port, output: Port) -> read Packet? {
+internal fn Queues.first(self, input: Port, output: Port) -> read Packet? {
   proved require input < @ports and output < @ports
   claim result == @packets(input, output).first()
 
@@ -147,7 +147,7 @@ pub fn Queues.first(self, input: Port, output: Port) -> read Packet? {
   if first == no_slot { none } else { @pool.slots[first].packet }
 }
 
-pub inline fn Queues.push(edit self, input: Port, output: Port, take packet: Packet) {
+internal inline fn Queues.push(edit self, input: Port, output: Port, take packet: Packet) {
   proved require input < @ports and output < @ports
   claim @packets(input, output) == (old self).packets(input, output) + [packet]
   claim @differs_only_at(old self, input, output)
@@ -165,7 +165,7 @@ pub inline fn Queues.push(edit self, input: Port, output: Port, take packet: Pac
   }
 }
 
-pub inline fn Queues.pop(edit self, input: Port, output: Port) -> Packet {
+internal inline fn Queues.pop(edit self, input: Port, output: Port) -> Packet {
   proved require input < @ports and output < @ports
   claim (old self).packets(input, output) == [result] + @packets(input, output)
   claim @differs_only_at(old self, input, output)

@@ -85,7 +85,7 @@ pub fn Tape.write(edit self, bytes: [u8]) {
 }
 
 // Reads one of a header's numbers.
-pub fn Tape.read_number(edit self, next: ProofOnly<Int>) -> Int {
+internal fn Tape.read_number(edit self, next: ProofOnly<Int>) -> Int {
   proved require next >= 0 and written(next).is_prefix_of(@unread())
   claim result == next and old @unread() == written(next) + @unread()
 

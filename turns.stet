@@ -92,7 +92,7 @@ const many_outputs = 8
 
 // Sets the source of each of `outputs`, which must all have requesters, and the choice of each of
 // those sources. `multicast` has each input's outputs whose next cell is a multicast one.
-pub inline fn Round.take_turns(
+internal inline fn Round.take_turns(
   edit self,
   outputs: PortSet,
   priorities: Priorities,
