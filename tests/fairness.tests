@@ -94,3 +94,28 @@ test "no queue starves in a large switch's vector rounds" {
   ports = [0, 1, 7, 8, 18, 29, 31, 32, 44, 53, 62, 63]
   expect expect_no_starving(edit switch, ports, 48, 1500, edit rng) == 1500
 }
+
+// An input's own outputs grant it in every tick, so it serves the others only because its priority
+// moves. Likewise, only the shared output's priority takes that to the higher inputs.
+test "in vector rounds, outputs that nobody else wants don't starve a shared one" {
+  rounds: Rounds = each(:at_most(1), :to_completion)
+  shared = each(0, 63)
+  inputs = 16
+  var switch = Switch.new(64, rounds: rounds), last_served = Map<(Int, Int), Int>()
+  for n in 0..inputs {
+    for output in [1 + 3 * n, 2 + 3 * n, 3 + 3 * n, shared] { last_served[(4 * n + 3, output)] = 0 }
+  }
+
+  for _ in 0..300 {
+    for (input, output), served in last_served {
+      if switch.queued_cells(input, output) == 0 { switch.send(input, output, "") }
+
+      // Each input takes at most four ticks to come round to an output that's granting it.
+      expect switch.now - served < if output == shared { 4 * inputs } else { 4 }
+    }
+
+    for crossing in switch.tick().crossings {
+      last_served[(crossing.input, crossing.output)] = switch.now
+    }
+  }
+}
