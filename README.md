@@ -45,15 +45,24 @@ demo/main.stet has three experiments to start from. Build it with `stet build de
 bench/sweep.stet makes seven runs of 200,000 ticks on 64 ports, with packets of mixed sizes, at loads of 50% to 95%. On one core of a 2 GHz server it takes about 2.7 s, or 2 microseconds a tick, and about a third of that is the caller making traffic and reading bytes. Without AVX-512 it takes about 15% longer. It peaks at 15 MB, of which 13 MB is the bytes queued for an overloaded output. bench/main.stet times other kinds of traffic.
 
 ## What's proved
-- A packet is counted as the fewest cells that hold it, and at least one.
-- In a round with fewer than eight outputs to pair, a rotating priority picks the nearest candidate at or after it. Busier rounds use vector code, which is only tested against those.
+These hold for every switch and any series of calls, of the code that really runs, with its vector rounds, multicast, shared slots and spills. They're claims on `Switch` and its methods, in crossbar.stet, unless another file is named.
+
+- **One cell a port.** In a tick, each output takes at most one cell, and all the outputs that take from one input take the same cell of the same packet.
+- **No needless idling.** When rounds run to completion, no idle input holds a cell for an idle output. With any limit on rounds, a tick moves a cell if the switch holds one.
+- **Order.** Packets from one input to one output arrive in the order that they were sent, whether they're for one output or for several.
+- **Nothing is lost, repeated or changed.** A packet whose ports exist is always accepted, and joins the end of the queue for each of its outputs, once, and no other queue. A tick moves just the cells that it reports, each the next of its queue's first packet. A packet is delivered just when its last cell crosses, with the bytes that were sent. A call that's refused changes nothing.
+- **No queue waits forever.** Whatever else is sent, a queue's next cell crosses within 1,048,576 ticks, which is 4 × 64³. That bound is loose, and only rules out starving.
+- **A delivery's times.** Its `sent_at` is the switch's `now` when it was sent, and `wait + cells` is the ticks since. `cells` is the fewest that hold it, and at least one.
+- **The counts.** `queued_cells` and `is_empty` agree with what the queues hold, and so do the requests that the arbiter sees.
+- **The rounds end.** A tick always ends, and takes no more rounds than its limit. The arbiter takes no more rounds than it makes pairs, and never panics (arbiter.stet).
+- **The rotating pick.** In every round, however busy, each output grants the nearest requester at or after its priority, and each input's turn goes to the nearest grant (turns.stet). The input may then give that turn to another grant, as NOTES.md says for multicast. When it does, and to which, is only tested.
+
+Outside the arbiter, the proofs are about calls that return, and don't rule out a panic. Indexes and sums that aren't proved safe are checked at run time. So are a wait's not being negative, and a spilled packet's header being in one chunk. The proofs take the compiler and the claims of Stet's standard library on trust.
 
 ## What's only tested
-- That an output is paired only with an input that has requested it, and an input with several outputs only if the same multicast cell is next for all of them.
-- That when rounds run to completion, no idle input has a request for an idle output.
-- That the requests agree with what the queues hold, and that a tick moves just the cells that were matched.
-- That packets between two ports keep their order, and that each reaches each of its outputs once, with the right bytes.
-- That the rounds end, that priorities move as iSLIP's do, and that no queue starves.
-- Waiting times and their statistics.
+- That a tick makes exactly the pairs that iSLIP and the rules in NOTES.md would, and that `rounds` is exactly how many that took.
+- That queues are served far sooner than the proved bound, and that a multicast stream that's been split comes together again.
+- The statistics: that `waits` records each delivery's wait, and its count, mean, longest, percentiles and histogram.
+- That ordinary use doesn't panic, that a refusal names the right problem, and that slots are used again.
 
-The tests run generated traffic, and check each tick against these rules and against a plain switch that uses no masks (tests/). The first two are also claims on `Arbiter.match_ports`, which have no proof yet. Indexes and sums that aren't proved safe are checked at run time.
+The tests in tests/ run generated and heavy traffic, and check each tick against the rules and against a plain switch that uses no masks. test/full_size.stet runs large packets and deep queues through 64 ports, and feeds them as they drain.
