@@ -50,9 +50,9 @@ These hold for every switch and any series of calls, of the code that really run
 - **One cell a port.** In a tick, each output takes at most one cell, and all the outputs that take from one input take the same cell of the same packet.
 - **No needless idling.** When rounds run to completion, no idle input holds a cell for an idle output. With any limit on rounds, a tick moves a cell if the switch holds one.
 - **Order.** Packets from one input to one output arrive in the order that they were sent, whether they're for one output or for several.
-- **Nothing is lost, repeated or changed.** A packet whose ports exist is always accepted, and joins the end of the queue for each of its outputs, once, and no other queue. A tick moves just the cells that it reports, each the next of its queue's first packet. A packet is delivered just when its last cell crosses, with the bytes that were sent. A call that's refused changes nothing.
+- **Nothing is lost, repeated or changed.** A packet with at least one output is always accepted if its ports exist. It joins the end of the queue for each of its outputs, once, and no other queue. A tick moves just the cells that it reports, each the next of its queue's first packet. A packet is delivered just when its last cell crosses, with the bytes that were sent. A call that's refused changes nothing.
 - **No queue waits forever.** Whatever else is sent, a queue's next cell crosses within 1,048,576 ticks, which is 4 × 64³. That bound is loose, and only rules out starving.
-- **A delivery's times.** Its `sent_at` is the switch's `now` when it was sent, and `wait + cells` is the ticks since. `cells` is the fewest that hold it, and at least one.
+- **A delivery's times.** Its `sent_at` is the switch's `now` when it was sent, and `wait + cells` is the ticks since. `cells` is the fewest that hold it, and at least one (queue.stet).
 - **The counts.** `queued_cells` and `is_empty` agree with what the queues hold, and so do the requests that the arbiter sees.
 - **The rounds end.** A tick always ends, and takes no more rounds than its limit. The arbiter takes no more rounds than it makes pairs, and never panics (arbiter.stet).
 - **The rotating pick.** In every round, however busy, each output grants the nearest requester at or after its priority, and each input's turn goes to the nearest grant (turns.stet). The input may then give that turn to another grant, as NOTES.md says for multicast. When it does, and to which, is only tested.
