@@ -124,6 +124,17 @@ test "the switch reports its waits, and can forget a warm-up" {
   expect switch.waits.count == 2 and switch.waits.mean() == 2.5 and switch.waits.longest() == 3
 }
 
+// The waits at an overloaded output keep growing, so this runs out of time if each look goes
+// through all of them.
+test "a run can look at the longest wait in every tick" {
+  var switch = Switch.new(2)
+  for tick in 1..=500_000 {
+    for input in 0..2 { switch.send(input, 0, "") }
+    switch.tick()
+    expect switch.waits.longest() == tick / 2
+  }
+}
+
 // The arbiter looks for outputs that share a cell by the low bytes of their packets' numbers.
 test "multicast packets whose numbers are 256 apart aren't taken for one" {
   var switch = Switch.new(8)
