@@ -44,6 +44,8 @@ demo/main.stet has three experiments to start from. Build it with `stet build de
 ## Speed
 bench/sweep.stet makes seven runs of 200,000 ticks on 64 ports, with packets of mixed sizes, at loads of 50% to 95%. On one core of a 2 GHz server it takes about 2.7 s, or 2 microseconds a tick, and about a third of that is the caller making traffic and reading bytes. Without AVX-512 it takes about 15% longer. It peaks at 15 MB, of which 13 MB is the bytes queued for an overloaded output. bench/main.stet times other kinds of traffic.
 
+`percentile` and `histogram` go through every length of wait, so they get slower as an overloaded output's waits grow. Call them now and then, and not in every tick. The other figures are cheap at any time.
+
 ## What's proved
 These hold for every switch and any series of calls, of the code that really runs, with its vector rounds, multicast, shared slots and spills. They're claims on `Switch` and its methods, in crossbar.stet, unless another file is named.
 
@@ -54,6 +56,7 @@ These hold for every switch and any series of calls, of the code that really run
 - **No queue waits forever.** Whatever else is sent, a queue's next cell crosses within 1,048,576 ticks, which is 4 × 64³. That bound is loose, and only rules out starving.
 - **A delivery's times.** Its `sent_at` is the switch's `now` when it was sent, and `wait + cells` is the ticks since. `cells` is the fewest that hold it, and at least one (queue.stet).
 - **The counts.** `queued_cells` and `is_empty` agree with what the queues hold, and so do the requests that the arbiter sees.
+- **Cheap to watch.** `queued_cells`, `is_empty`, and the waits' `mean` and `longest` (waits.stet) take a few steps, however long the run has been.
 - **The rounds end.** A tick always ends, and takes no more rounds than its limit. The arbiter takes no more rounds than it makes pairs, and never panics (arbiter.stet).
 - **The rotating pick.** In every round, however busy, each output grants the nearest requester at or after its priority, and each input's turn goes to the nearest grant (turns.stet). The input may then give that turn to another grant, as NOTES.md says for multicast. When it does, and to which, is only tested.
 

@@ -14,15 +14,24 @@ pub type Percent = F64 where 0.0 <= it <= 100.0
 
 // The times that a wait was recorded are its entry in `short` plus its entry in `rest`, which holds
 // what was too long for the list or too many for its counter.
-pub type Waits { pub readonly count: Int, total: i128, short: List<u16>, rest: Map<Int, Int> }
+pub type Waits {
+  pub readonly count: Int,
+  total: i128,
+  peak: Int,
+  short: List<u16>,
+  rest: Map<Int, Int>,
+}
 
-pub fn Waits.new() -> Waits { Waits { count: 0, total: 0, short: [], rest: Map() } }
+pub fn Waits.new() -> Waits {
+  Waits { count: 0, total: 0, peak: 0, short: [], rest: Map() }
+}
 
 pub inline fn Waits.record(edit self, wait: Int) {
   require wait >= 0
 
   @count += 1
   @total += wait
+  @peak = max(@peak, wait)
   if wait < @short.size and @short[wait] < u16.max_value() {
     @short[wait] += 1
   } else {
@@ -75,10 +84,11 @@ pub fn Waits.mean(self) -> F64? {
 pub fn Waits.longest(self) -> Int? {
   claim cost.steps() <= few_steps
 
-  (try @histogram().last()).0
+  if @count == 0 { none } else { @peak }
 }
 
-// The shortest recorded wait that at least this percentage of the waits are no longer than.
+// The shortest recorded wait that at least this percentage of the waits are no longer than. Like
+// `histogram`, it goes through every length of wait.
 pub fn Waits.percentile(self, percent: Percent) -> Int? {
   var seen = 0, found: Int? = none
   @each_row((wait, times) => {
