@@ -58,7 +58,7 @@ These hold for every switch and any series of calls, of the code that really run
 - **The counts.** `queued_cells` and `is_empty` agree with what the queues hold, and so do the requests that the arbiter sees.
 - **Cheap to watch.** `queued_cells`, `is_empty`, and the waits' `mean` and `longest` (waits.stet) take a few steps, however long the run has been.
 - **The rounds end.** A tick always ends, and takes no more rounds than its limit. The arbiter takes no more rounds than it makes pairs, and never panics (arbiter.stet).
-- **The rotating pick.** In every round, however busy, each output grants the nearest requester at or after its priority, and each input's turn goes to the nearest grant (turns.stet). The input may then give that turn to another grant, as NOTES.md says for multicast. When it does, and to which, is only tested.
+- **The rotating pick.** In every round, however busy, each output grants the nearest requester at or after its priority, and each input accepts the nearest grant. The one exception is that a multicast cell may give way to an older multicast cell (arbiter.stet). That it does so whenever NOTES.md says, and to the oldest, is only tested.
 
 Outside the arbiter, the proofs are about calls that return, and don't rule out a panic. Indexes and sums that aren't proved safe are checked at run time. So are a wait's not being negative, and a spilled packet's header being in one chunk. The proofs take the compiler and the claims of Stet's standard library on trust.
 

@@ -87,6 +87,39 @@ pub spec fn Arbiter.has_taken_turns(
   }
 }
 
+// Each input that one of `outputs` granted has chosen the first such output, going round from its
+// priority, or else one whose cell that output's gives way to.
+spec fn accepts_in_turn(
+  round: Round,
+  requests: Requests,
+  outputs: PortSet,
+  priorities: Priorities,
+) -> Bool {
+  every output: Port {
+    input = round.source[output]
+    start = priorities.accept[input]
+    is_first = every other: Port {
+      if outputs.has(other) and round.source[other] == input {
+        steps_round(start, output) <= steps_round(start, other)
+      }
+    }
+
+    if outputs.has(output) and is_first {
+      may_take_turn(requests, input, round.choice[input], output)
+    }
+  }
+}
+
+// An output's turn is its own, except that a multicast cell may give way to an older one.
+spec fn may_take_turn(requests: Requests, input: Port, taker: Port, in_turn: Port) -> Bool {
+  taken = requests.head(input, taker)
+  due = requests.head(input, in_turn)
+  taker == in_turn
+    or (requests.multicast[input].has(taker)
+      and requests.multicast[input].has(in_turn)
+      and (taken.packet < due.packet or (taken.packet == due.packet and taken.cell < due.cell)))
+}
+
 // A countdown for a request, which every tick that doesn't serve it lowers. Its digits are how far
 // the output's priority is from this input, how far it is from its favorite input, and how often
 // that one may still refuse. A digit rises only when one before it falls.
@@ -199,6 +232,10 @@ inline fn Arbiter.run_round(
     outputs == no_ports and open == requests.wanted and idle_inputs == PortSet.below(max_ports)
   }
 
+  // Every round goes by the arbiter's own priorities.
+  claim @round.grants_in_turn(open, old @priorities) and @round.requesters == old @round.requesters
+  claim accepts_in_turn(@round, requests, open, old @priorities)
+
   claim @is_sound(requests, outputs, idle_inputs)
   claim overlooks_nothing(requests, outputs, idle_inputs, open.without(outputs))
   claim outputs.size() > (old outputs).size()
@@ -261,20 +298,25 @@ inline fn Arbiter.favor_older_cells(
 ) -> PortSet {
   proved require @round.picks_one_each(open, turns)
   proved require every output: Port {
-    if turns.rivals.has(output) { open.has(output) }
-  }
-
-  proved require every output: Port {
     if open.has(output) { requests.has(@round.source[output], output) }
   }
 
+  proved require @round.finds_rivals(open, requests.multicast, turns)
+
   claim @round.picks_one_each(open, turns)
   claim @defers_only(old @round, result, is_first_round)
+  claim every input: Port {
+    may_take_turn(requests, input, @round.choice[input], (old @round).choice[input])
+  }
 
   var deferred = no_ports
   for rival in turns.rivals.members() {
     invariant every output: Port {
-      if _rest.left.has(output) { open.has(output) }
+      if _rest.left.has(output) { open.has(output) and (old turns).rivals.has(output) }
+    }
+
+    invariant every i: Port {
+      may_take_turn(requests, i, @round.choice[i], (old @round).choice[i])
     }
 
     input = @round.source[rival]
