@@ -33,7 +33,7 @@ fn main() {
 | `waits` | Has `count`, `mean()`, `longest()`, `percentile(99.9)` and `histogram()` for the deliveries so far. They aren't estimates. For one output or flow, `record` its waits in a `Waits.new()` of your own. |
 | `reset_waits()` | Forgets the waits so far, as after a warm-up. |
 
-A call that names a port that the switch lacks, or no outputs, fails and changes nothing. A size, limit or percentage outside its type's range is a panic, so check one from outside first, as with `PortCount.of(n)`.
+A call that names a port that the switch lacks, or no outputs, fails and changes nothing. A size, limit or percentage outside its type's range is a panic, so check one from outside first, as with `PortCount.of(n)`. It's also a panic to `record` a negative wait.
 
 - **Cells.** A last cell that isn't full takes a whole tick, and so does an empty packet. Cells are slices of their packet, and cross in order, so the bytes are put together where they are and handed over with the last cell.
 - **Waits.** A delivery's `wait` is the ticks since it was sent in which none of its cells crossed to that output. A packet alone in the switch waits 0, and any packet takes `wait + cells` ticks in all.
@@ -57,7 +57,7 @@ These hold for every switch and any series of calls, of the code that really run
 - **A delivery's times.** Its `sent_at` is the switch's `now` when it was sent, and `wait + cells` is the ticks since. `cells` is the fewest that hold it, and at least one (queue.stet).
 - **The counts.** `queued_cells` and `is_empty` agree with what the queues hold, and so do the requests that the arbiter sees.
 - **Cheap to watch.** `queued_cells`, `is_empty`, and the waits' `mean` and `longest` (waits.stet) take a few steps, however long the run has been.
-- **The rounds end.** A tick always ends, and takes no more rounds than its limit. The arbiter takes no more rounds than it makes pairs, and never panics (arbiter.stet).
+- **The rounds end.** A tick always ends, and the arbiter never panics (arbiter.stet). The `rounds` that a tick reports is within its limit. That the pairing really stops at the limit, and no sooner, is only tested.
 - **The rotating pick.** In every round, however busy, each output grants the nearest requester at or after its priority, and each input accepts the nearest grant. The one exception is that a multicast cell may give way to an older multicast cell (arbiter.stet). That it does so whenever NOTES.md says, and to the oldest, is only tested.
 
 Outside the arbiter, the proofs are about calls that return, and don't rule out a panic. Indexes and sums that aren't proved safe are checked at run time. So are a wait's not being negative, and a spilled packet's header being in one chunk. The proofs take the compiler and the claims of Stet's standard library on trust.
