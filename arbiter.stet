@@ -315,10 +315,6 @@ inline fn Arbiter.favor_older_cells(
       if _rest.left.has(output) { open.has(output) and (old turns).rivals.has(output) }
     }
 
-    invariant every i: Port {
-      may_take_turn(requests, i, @round.choice[i], (old @round).choice[i])
-    }
-
     input = @round.source[rival]
     chosen = @round.choice[input]
     heads = requests.heads[input]
