@@ -56,7 +56,6 @@ These hold for every switch and any series of calls, of the code that really run
 - **No queue waits forever.** Whatever else is sent, a queue's next cell crosses within 1,048,576 ticks, which is 4 × 64³. That bound is loose, and only rules out starving.
 - **A delivery's times.** Its `sent_at` is the switch's `now` when it was sent, and `wait + cells` is the ticks since. `cells` is the fewest that hold it, and at least one (queue.stet).
 - **The counts.** `queued_cells` and `is_empty` agree with what the queues hold, and so do the requests that the arbiter sees.
-- **Cheap to watch.** `queued_cells`, `is_empty`, and the waits' `mean` and `longest` (waits.stet) take a few steps, however long the run has been.
 - **The rounds end.** A tick always ends, and the arbiter never panics (arbiter.stet). The `rounds` that a tick reports is within its limit. That the pairing really stops at the limit, and no sooner, is only tested.
 - **The rotating pick.** In every round, however busy, each output grants the nearest requester at or after its priority, and each input accepts the nearest grant. The one exception is that a multicast cell may give way to an older multicast cell (arbiter.stet). That it does so whenever NOTES.md says, and to the oldest, is only tested.
 
@@ -66,6 +65,7 @@ Outside the arbiter, the proofs are about calls that return, and don't rule out 
 - That a tick makes exactly the pairs that iSLIP and the rules in NOTES.md would, and that `rounds` is exactly how many that took.
 - That queues are served far sooner than the proved bound, and that a split multicast stream comes together again if its input sends nothing else.
 - The statistics: that `waits` records each delivery's wait, and its count, mean, longest, percentiles and histogram.
+- That `queued_cells`, `is_empty`, `mean` and `longest` stay cheap in a long run.
 - That ordinary use doesn't panic, that a refusal names the right problem, and that slots are used again.
 
 The tests in tests/ run generated and heavy traffic, and check each tick against the rules and against a plain switch that uses no masks. test/full_size.stet runs large packets and deep queues through 64 ports, and feeds them as they drain.

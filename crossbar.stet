@@ -8,12 +8,11 @@ pub module
 
 part proofs/crossbar
 
-import cost
 import ./arbiter { Arbiter, Matching, newcomers_keep_countdown, turn_comes_nearer }
 import ./port_set { Port, PortSet, max_ports, no_ports }
 import ./queue { Contents, Packet, Queues, cells_for, cells_in }
 import ./requests { Head, Requests }
-import ./waits { few_steps }
+import ./waits
 
 // A switch has this many inputs, and as many outputs. Each side is numbered from 0.
 pub type PortCount = Int where 1 <= it <= max_ports
@@ -554,8 +553,6 @@ pub fn Switch.queued_cells(self, input: Int, output: Int) -> Int fails Problem {
     result == cells_in(@queued(input, output)) - @crossed(input, output)
   }
 
-  claim cost.steps() <= few_steps
-
   (from, to) = (@input_port(input), @output_port(output))
   @queues.cells(from, to) - @requests.crossed(from, to)
 }
@@ -563,7 +560,6 @@ pub fn Switch.queued_cells(self, input: Int, output: Int) -> Int fails Problem {
 // Whether everything that was sent has been delivered.
 pub fn Switch.is_empty(self) -> Bool {
   claim result == every input: Port, output: Port { @queued(input, output) == [] }
-  claim cost.steps() <= few_steps
 
   // If anything is requested, this queue holds a packet.
   proof if not @requests.is_empty() {

@@ -124,14 +124,27 @@ test "the switch reports its waits, and can forget a warm-up" {
   expect switch.waits.count == 2 and switch.waits.mean() == 2.5 and switch.waits.longest() == 3
 }
 
-// The waits at an overloaded output keep growing, so this runs out of time if each look goes
-// through all of them.
-test "a run can look at the longest wait in every tick" {
-  var switch = Switch.new(2)
-  for tick in 1..=500_000 {
-    for input in 0..2 { switch.send(input, 0, "") }
-    switch.tick()
-    expect switch.waits.longest() == tick / 2
+// The queues and waits at an overloaded output keep growing, so this runs out of time if a look
+// goes through all of them. With large packets, the waits are too long for the list of counters.
+test "a run can look at its queues, and its mean and longest wait, in every tick" {
+  cells = each(1, 4)
+  var switch = Switch.new(2, cell_size: 1), longest: Int? = none, total = 0, count = 0
+  bytes = List.filled(cells, u8(0))
+  for tick in 0..500_000 {
+    if tick % cells == 0 {
+      for input in 0..2 { switch.send(input, 0, bytes) }
+    }
+
+    for delivery in switch.tick().deliveries {
+      longest = max(longest else 0, delivery.wait)
+      total += delivery.wait
+      count += 1
+    }
+
+    sent = 2 * cells * (tick / cells + 1)
+    expect switch.queued_cells(0, 0) + switch.queued_cells(1, 0) == sent - switch.now
+    expect not switch.is_empty() and switch.waits.longest() == longest
+    if count > 0 { expect switch.waits.mean() == F64(total) / F64(count) }
   }
 }
 

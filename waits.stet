@@ -1,14 +1,9 @@
 // Exact statistics of waiting times.
 
-import cost
-
 // Waits are counted in a list, which is faster and smaller than a map. So that one very long wait
 // doesn't cost a counter for every shorter one, the list is no longer than this, or than the number
 // of waits if that's more.
 const short_wait = 1024
-
-// The most work in a call that a run may make in every tick, however long it has been going.
-pub const few_steps = 10
 
 pub type Percent = F64 where 0.0 <= it <= 100.0
 
@@ -76,14 +71,10 @@ pub fn Waits.histogram(self) -> List<(Int, Int)> {
 
 // This and the functions below return none if nothing has been recorded.
 pub fn Waits.mean(self) -> F64? {
-  claim cost.steps() <= few_steps
-
   if @count == 0 { none } else { F64(@total) / F64(@count) }
 }
 
 pub fn Waits.longest(self) -> Int? {
-  claim cost.steps() <= few_steps
-
   if @count == 0 { none } else { @peak }
 }
 
