@@ -8,8 +8,11 @@ data Cell {
   is_last: Bool,
   bytes: List<u8>,
   sent_at: Int,
-  is_multicast: Bool,
+  // All the outputs that its packet was sent to.
+  outputs: Set<Int>,
 }
+
+fn Cell.is_multicast(self) -> Bool { @outputs.size > 1 }
 
 pub type PlainSwitch {
   ports: Int,
@@ -47,13 +50,12 @@ pub fn PlainSwitch.send(edit self, input: Int, outputs: [Int], bytes: [u8]) -> I
     pieces[pieces.size - 1].push(byte)
   }
 
-  is_multicast = Set.of(outputs).size > 1
   packet = @packets_sent
   @packets_sent += 1
   for index, piece in pieces {
     is_last = index == pieces.size - 1
-    cell = Cell { packet, index, is_last, bytes: piece, sent_at: @now, is_multicast }
-    for output in Set.of(outputs) { @queues[input][output].push(cell) }
+    cell = Cell { packet, index, is_last, bytes: piece, sent_at: @now, outputs: Set.of(outputs) }
+    for output in cell.outputs { @queues[input][output].push(cell) }
   }
 
   packet
@@ -103,9 +105,11 @@ fn PlainSwitch.run_round(edit self, edit sources: [Int?], is_first: Bool) -> Boo
     granting = @in_turn(@accept_priority[input]).filter(output => grants[output] == input)
     in_turn = granting.first() else continue
     cells = granting.map(output => @queues[input][output][0])
-    oldest = cells.filter(cell => cell.is_multicast).min_by(cell => (cell.packet, cell.index))
+    oldest = cells
+      .filter(cell => cell.is_multicast() or cells[0].outputs.has_all(cell.outputs))
+      .min_by(cell => (cell.packet, cell.index))
     var offer = cells[0]
-    if oldest is some(older) and offer.is_multicast and (not is_first or @deferrals[input] < 3) {
+    if oldest is some(older) and offer.is_multicast() and (not is_first or @deferrals[input] < 3) {
       offer = older
     }
 

@@ -49,6 +49,26 @@ test "heavy traffic keeps the rules" {
   }
 }
 
+// With only three inputs sending, each has many grants to choose from in a round: unicast and
+// multicast, older and newer, and inside and outside the outputs of the packet in turn.
+test "a few inputs that mix unicast and wide multicast keep the rules" {
+  set_time_limit(120s)
+  ports = each(4, 12, 64)
+  rounds: Rounds = each(:at_most(1), :to_completion)
+  var audit = Audit.new(ports, 4, rounds), rng = random.new(ports)
+  for _ in 0..100 {
+    for input in [0, 1, ports - 1] {
+      if not rng.chance(0.5) { continue }
+      fanout = if rng.chance(0.4) { 2 + rng.below(ports / 2) } else { 1 }
+      audit.send(input, List.filled_by(fanout, _ => rng.below(ports)), rng.bytes(rng.below(9)))
+    }
+
+    audit.tick()
+  }
+
+  audit.drain()
+}
+
 // The queues for output 0 grow deep enough to be packed, and are still fed as they drain.
 test "deep queues keep the rules" {
   set_time_limit(120s)
