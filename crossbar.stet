@@ -10,7 +10,7 @@ part proofs/crossbar
 
 import ./arbiter { Arbiter, Matching, newcomers_keep_countdown, turn_comes_nearer }
 import ./port_set { Port, PortSet, max_ports, no_ports }
-import ./queue { Contents, Packet, Queues, cells_for, cells_in }
+import ./queue { Contents, Multicast, Packet, Queues, cells_for, cells_in }
 import ./requests { Head, Requests }
 import ./waits
 
@@ -141,7 +141,7 @@ spec fn mirrors(requests: Requests, queues: Queues, input: Port, output: Port) -
       head.packet == packets[0].id
         and head.cells == packets[0].cells
         and 0 <= head.cell < head.cells
-        and requests.multicast[input].has(output) == (packets[0].contents is :multicast(_))
+        and requests.group(input, output) == packets[0].contents.group()
     }
 }
 
@@ -223,7 +223,7 @@ pub fn Switch.multicast(edit self, input: Int, outputs: [Int], bytes: [u8]) -> i
     return @send(input, outputs[0], bytes)
   }
 
-  packet = @new_packet(bytes.size, :multicast(Frozen.of(copy bytes)))
+  packet = @new_packet(bytes.size, :multicast(Frozen.of(Multicast { bytes, group: to })))
   for output in to.members() {
     invariant every o: Port {
       if _rest.left.has(o) { to.has(o) }
@@ -291,7 +291,7 @@ inline fn Switch.push(edit self, input: Port, output: Port, take packet: Packet)
 
   prove cells_in(@queued(input, output)) >= @queued(input, output).size
   if @queues.cells(input, output) == 0 {
-    @requests.raise(input, output, packet.id, packet.cells, packet.contents is :multicast(_))
+    @requests.raise(input, output, packet.id, packet.cells, packet.contents.group())
   }
 
   @queues.push(input, output, packet)
@@ -524,7 +524,7 @@ inline fn deliver(
 
   Packet { id, cells, sent_at, contents } = queues.pop(input, output)
   if queues.first(input, output) is some(next) {
-    requests.raise(input, output, next.id, next.cells, next.contents is :multicast(_))
+    requests.raise(input, output, next.id, next.cells, next.contents.group())
   } else {
     requests.withdraw(input, output)
   }

@@ -5,7 +5,7 @@
 
 part proofs/queue
 
-import ./port_set { Port }
+import ./port_set { Port, PortSet }
 import ./spill { Spill }
 
 pub type CellSize = Int where it >= 1
@@ -13,12 +13,19 @@ pub type CellSize = Int where it >= 1
 pub data Packet { id: Int, cells: Size, sent_at: Int, contents: Contents }
 
 // A multicast packet is in the queue for each of its outputs, but its bytes are stored once.
-pub type Contents = unicast(List<u8>) | multicast(Frozen<List<u8>>)
+pub type Contents = unicast(List<u8>) | multicast(Frozen<Multicast>)
+
+// `group` is all the outputs that the packet was sent to, even those that now have it.
+pub data Multicast { bytes: List<u8>, group: PortSet }
+
+pub fn Contents.group(self) -> PortSet? {
+  if self is :multicast(multicast) { multicast.group } else { none }
+}
 
 pub spec fn Contents.bytes(self) -> [u8] {
   match self {
     :unicast(bytes) => bytes
-    :multicast(bytes) => bytes.value
+    :multicast(multicast) => multicast.bytes
   }
 }
 
@@ -28,7 +35,7 @@ pub fn Contents.into_bytes(take self) -> List<u8> {
 
   match take self {
     :unicast(bytes) => bytes
-    :multicast(bytes) => bytes.into_owned()
+    :multicast(multicast) => multicast.into_owned().bytes
   }
 }
 

@@ -16,7 +16,7 @@ test "packets come out whole and in order, and their slots are used again" (
     match step {
       :push(bytes, is_multicast) => {
         contents: Contents = if is_multicast {
-          :multicast(Frozen.of(bytes))
+          :multicast(Frozen.of(Multicast { bytes, group: PortSet.below(2) }))
         } else {
           :unicast(bytes)
         }

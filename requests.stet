@@ -1,7 +1,7 @@
 // What the arbiter knows of the queues: which of them hold a cell, and which cell is next in each.
 // It's kept up to date as they change, so a tick doesn't scan them.
 
-import ./port_set { Port, PortSet, max_ports, no_ports }
+import ./port_set { Port, PortSet, PortSets, max_ports, no_ports }
 
 // The next cell of a queue's first packet, which has `cells` in all.
 pub data Head { packet: Int = 0, cell: Int = 0, cells: Int = 0 }
@@ -25,6 +25,9 @@ pub type Requests {
   pub readonly wanted: PortSet = no_ports,
   // Each queue's next cell, by input and then by output.
   pub readonly heads: List<[Head; max_ports]>,
+  // For each head that's part of a multicast packet, all the outputs that the packet was sent to.
+  // They're apart from the heads, so that unicast traffic never touches them.
+  pub readonly groups: List<PortSets>,
   // The low byte of each head's packet number, so that all of an input's can be compared at once.
   tags: List<[u8; max_ports]>,
 } where inputs_for.size == max_ports and multicast.size == max_ports
@@ -38,7 +41,7 @@ pub type Requests {
   claim every input: Port, output: Port {
     if @multicast[input].has(output) { @has(input, output) }
   }
-  claim @tags.size == @heads.size
+  claim @groups.size == @heads.size and @tags.size == @heads.size
   claim every input in 0..@heads.size {
     every output: Port {
       @tags[input][output] == u8.wrap(@heads[input][output].packet)
@@ -50,6 +53,7 @@ pub fn Requests.new(ports: Size = max_ports) -> Requests {
 
   Requests {
     heads: List.filled(ports, [Head {}; max_ports]),
+    groups: List.filled(ports, [no_ports; max_ports]),
     tags: List.filled(ports, [u8(0); max_ports]),
   }
 }
@@ -61,11 +65,16 @@ pub spec fn Requests.head(self, input: Port, output: Port) -> Head {
   if @has(input, output) { @heads[input][output] } else { Head {} }
 }
 
+// The outputs that a queue's first packet was sent to, if it's a multicast one.
+pub spec fn Requests.group(self, input: Port, output: Port) -> PortSet? {
+  if @multicast[input].has(output) { @groups[input][output] } else { none }
+}
+
 // Whether both say the same about one queue.
 pub spec fn Requests.agrees_at(self, other: Requests, input: Port, output: Port) -> Bool {
   @has(input, output) == other.has(input, output)
     and @head(input, output) == other.head(input, output)
-    and @multicast[input].has(output) == other.multicast[input].has(output)
+    and @group(input, output) == other.group(input, output)
 }
 
 pub spec fn Requests.differs_only_at(self, before: Requests, input: Port, output: Port) -> Bool {
@@ -90,18 +99,22 @@ pub inline fn Requests.raise(
   output: Port,
   packet: Int = 0,
   cells: Int = 1,
-  is_multicast: Bool = false,
+  group: PortSet? = none,
 ) {
   claim @has(input, output) and @head(input, output) == Head { packet, cells }
-  claim @multicast[input].has(output) == is_multicast
+  claim @group(input, output) == group
   claim @differs_only_at(old self, input, output)
 
   @inputs_for[output].add(input)
   @wanted.add(output)
-  @multicast[input].remove(output)
-  @multicast[input].add_if(output, is_multicast)
   @heads[input][output] = Head { packet, cells }
   @tags[input][output] = u8.wrap(packet)
+  if group is some(outputs) {
+    @multicast[input].add(output)
+    @groups[input][output] = outputs
+  } else {
+    @multicast[input].remove(output)
+  }
 }
 
 pub inline fn Requests.withdraw(edit self, input: Port, output: Port) {

@@ -1,4 +1,5 @@
 import random
+import ./queue { Multicast }
 import ./tape { max_header_size }
 
 fn packet_of(id: Int, take contents: Contents) -> Packet {
@@ -15,7 +16,7 @@ test "a header or a packet may fall anywhere about the end of a chunk" {
 }
 
 type PacketSize = Int where 0 <= it <= 5000
-type Step = unicast(PacketSize) | multicast(List<u8>) | pop
+type Step = unicast(PacketSize) | multicast(Multicast) | pop
 type Steps = List<Step> where it.size <= 40
 
 test "packets come out as they went in" (steps: Steps) {
@@ -23,7 +24,7 @@ test "packets come out as they went in" (steps: Steps) {
   for id, step in steps {
     match step {
       :unicast(size) => list.push(packet_of(id, :unicast(rng.bytes(size))))
-      :multicast(bytes) => list.push(packet_of(id, :multicast(Frozen.of(bytes))))
+      :multicast(multicast) => list.push(packet_of(id, :multicast(Frozen.of(multicast))))
       :pop => if not list.is_empty() { expect spill.pop() == list.remove(0) }
     }
 

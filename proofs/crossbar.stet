@@ -13,7 +13,7 @@ spec fn has_crossed(
     was = before.head(input, output)
     head = after.head(input, output)
     after.has(input, output) == before.has(input, output)
-      and after.multicast[input].has(output) == before.multicast[input].has(output)
+      and after.group(input, output) == before.group(input, output)
       and head.packet == was.packet
       and head.cells == was.cells
       and head.cell == was.cell + Int(done.has(output) and matching.source[output] == input)
