@@ -37,7 +37,7 @@ A call that names a port that the switch lacks, or no outputs, fails and changes
 
 - **Cells.** A last cell that isn't full takes a whole tick, and so does an empty packet. Cells are slices of their packet, and cross in order, so the bytes are put together where they are and handed over with the last cell.
 - **Waits.** A delivery's `wait` is the ticks since it was sent in which none of its cells crossed to that output. A packet alone in the switch waits 0, and any packet takes `wait + cells` ticks in all.
-- **Multicast.** The cell that an input offers goes to all the outputs that grant it and need that cell next. The others get it in later installments, so a quiet output can run ahead of a crowded one. NOTES.md says how an input chooses. If a busy input mixes multicast and unicast packets for the same outputs, they can fall out of step for good, and its queues then grow even at a load that they carried before. NOTES.md has an example.
+- **Multicast.** The cell that an input offers goes to all the outputs that grant it and need that cell next. The others get it in later installments, so a quiet output can run ahead of a crowded one. NOTES.md says how an input chooses. Each extra installment costs the input a tick, so an input near full load can fall behind. For example, on 8 ports, with half of an input's one-cell packets for every output and a rival cell in 5% of ticks, the mean wait is under 1 at 90% load, but keeps growing at 95%.
 
 demo/main.stet has three experiments to start from. Build it with `stet build demo/main.stet -o tmp/demo`, and run `tmp/demo`. The benchmarks in bench/ are built the same way.
 

@@ -110,13 +110,14 @@ spec fn accepts_in_turn(
   }
 }
 
-// An output's turn is its own, except that a multicast cell may give way to an older one.
+// An output's turn is its own, except that a multicast cell may give way to an older cell that's
+// multicast too, or is bound for one of its own packet's outputs.
 spec fn may_take_turn(requests: Requests, input: Port, taker: Port, in_turn: Port) -> Bool {
   taken = requests.head(input, taker)
   due = requests.head(input, in_turn)
   taker == in_turn
-    or (requests.multicast[input].has(taker)
-      and requests.multicast[input].has(in_turn)
+    or (requests.group(input, in_turn) is some(group)
+      and (requests.multicast[input].has(taker) or group.has(taker))
       and (taken.packet < due.packet or (taken.packet == due.packet and taken.cell < due.cell)))
 }
 
@@ -286,9 +287,10 @@ inline fn Arbiter.request_again(edit self, requests: Requests, idle_inputs: Port
   PortSet.of(output => is_wanted[output] != 0)
 }
 
-// An input offers the cell that's next in turn, except that a multicast cell gives way to an older
-// one. Without that, outputs that had once taken a cell in different ticks would stay out of step,
-// and every later cell would have to be offered twice. Returns the inputs that put off a turn.
+// An input offers the cell that's next in turn, except that a multicast cell gives way to the
+// oldest of its contenders, if that's older. Without that, outputs that had once taken a cell in
+// different ticks would stay out of step, and every later cell would have to be offered twice.
+// Returns the inputs that put off a turn.
 inline fn Arbiter.favor_older_cells(
   edit self,
   requests: Requests,
@@ -310,7 +312,7 @@ inline fn Arbiter.favor_older_cells(
   }
 
   var deferred = no_ports
-  for rival in turns.rivals.members() {
+  for rival in contenders(@round, requests, turns).members() {
     invariant every output: Port {
       if _rest.left.has(output) { open.has(output) and (old turns).rivals.has(output) }
     }
@@ -328,6 +330,19 @@ inline fn Arbiter.favor_older_cells(
   }
 
   deferred
+}
+
+// The rivals that may take a multicast cell's turn: those with multicast cells, and those that its
+// own packet was sent to, where it may be waiting behind a unicast cell. Other unicast cells don't
+// hold it up, and a backlog of them for a crowded output would take turn after turn.
+inline fn contenders(round: Round, requests: Requests, turns: Turns) -> PortSet {
+  var found = turns.rivals.intersection(turns.multicast)
+  for rival in turns.rivals.without(turns.multicast).members() {
+    input = round.source[rival]
+    found.add_if(rival, requests.groups[input][round.choice[input]].has(rival))
+  }
+
+  found
 }
 
 // Outputs that may need the same cell as `output`, which has been paired.

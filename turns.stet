@@ -13,7 +13,7 @@ pub data Turns {
   picked: PortSet = no_ports,
   // The outputs whose grants are for multicast cells.
   multicast: PortSet = no_ports,
-  // Those of them that were passed over for another multicast cell.
+  // The outputs whose grants were passed over for a multicast cell.
   rivals: PortSet = no_ports,
 }
 
@@ -81,7 +81,7 @@ pub spec fn Round.finds_rivals(self, outputs: PortSet, multicast: [PortSet], tur
   })
     and every output: Port {
       turns.rivals.has(output)
-        == (turns.multicast.has(output)
+        == (outputs.has(output)
           and not turns.picked.has(output)
           and turns.multicast.has(@choice[@source[output]]))
     }
@@ -192,7 +192,9 @@ inline fn Round.one_by_one(
 
     invariant every o: Port {
       turns.rivals.has(o)
-        == (turns.multicast.has(o) and multicast[@source[o]].has(@choice[@source[o]]))
+        == (outputs.has(o)
+          and done.has(@source[o])
+          and multicast[@source[o]].has(@choice[@source[o]]))
     }
 
     output = @grants[input].first_from(priorities.accept[input])
@@ -200,7 +202,7 @@ inline fn Round.one_by_one(
     turns.picked.add(output)
     for_multicast = @grants[input].intersection(multicast[input])
     turns.multicast = turns.multicast.union(for_multicast)
-    turns.rivals = turns.rivals.union(for_multicast.only_if(for_multicast.has(output)))
+    turns.rivals = turns.rivals.union(@grants[input].only_if(for_multicast.has(output)))
   }
 
   turns.rivals = turns.rivals.without(turns.picked)
@@ -268,7 +270,7 @@ inline fn Round.all_at_once(
     inputs: PortSet.of(input => to_grant[input] < max_ports),
     picked,
     multicast: for_multicast,
-    rivals: contested.intersection(for_multicast).without(picked),
+    rivals: contested.intersection(outputs).without(picked),
   }
 }
 

@@ -37,6 +37,79 @@ test "a mixed stream at 70% load hardly waits beside a trickle from other inputs
   expect mean < 1.0
 }
 
+// The (packet, output) pairs that the next tick delivers, in order of output.
+fn next_arrivals(edit switch: Switch) -> List<(Int, Int)> {
+  switch.tick().deliveries.map(delivery => (delivery.packet, delivery.output))
+}
+
+fn arrivals_by_tick(edit switch: Switch) -> List<List<(Int, Int)>> {
+  var ticks = List<List<(Int, Int)>>()
+  while not switch.is_empty() { ticks.push(next_arrivals(edit switch)) }
+  ticks
+}
+
+test "a multicast cell gives way to an older unicast cell for one of its own outputs" {
+  var switch = Switch.new(2)
+  a = switch.send(0, 1, "A")
+  b = switch.multicast(0, [0, 1], "B")
+  expect arrivals_by_tick(edit switch) == [[(a, 1)], [(b, 0), (b, 1)]]
+}
+
+test "a multicast cell doesn't give way to a unicast cell for another output" {
+  var switch = Switch.new(3)
+  a = switch.send(0, 2, "A")
+  b = switch.multicast(0, [0, 1], "B")
+  expect arrivals_by_tick(edit switch) == [[(b, 0), (b, 1)], [(a, 2)]]
+}
+
+test "an input gives way three times at most" {
+  var switch = Switch.new(2)
+  for _ in 0..5 { switch.send(0, 1, "") }
+  m = switch.multicast(0, [0, 1], "M")
+  expect arrivals_by_tick(edit switch)
+    == [[(0, 1)], [(1, 1)], [(2, 1)], [(m, 0)], [(3, 1)], [(4, 1)], [(m, 1)]]
+}
+
+test "giving way to unicast and to multicast cells counts toward the same three" {
+  var switch = Switch.new(3)
+  for _ in 0..2 {
+    switch.send(0, 1, "")
+    switch.multicast(0, [1, 2], "")
+  }
+
+  m = switch.multicast(0, [0, 1], "M")
+  expect arrivals_by_tick(edit switch)
+    == [[(0, 1)], [(1, 1), (1, 2)], [(2, 1)], [(m, 0)], [(3, 1), (3, 2)], [(m, 1)]]
+}
+
+test "the outputs that count are those of the packet in turn" {
+  var switch = Switch.new(4)
+  a = switch.send(0, 3, "A")
+  b = switch.multicast(0, [2, 3], "B")
+  c = switch.send(0, 1, "C")
+  d = switch.multicast(0, [0, 1], "D")
+  expect arrivals_by_tick(edit switch) == [[(b, 2)], [(c, 1)], [(d, 0), (d, 1)], [(a, 3)], [(b, 3)]]
+}
+
+test "a multicast cell gives way to a unicast cell in a later round" {
+  var switch = Switch.new(3)
+  for output in 0..3 { switch.send(0, output, "") }
+  a = switch.send(1, 2, "A")
+  switch.multicast(1, [1, 2], "B")
+  expect next_arrivals(edit switch) == [(0, 0), (a, 2)]
+}
+
+test "a backlog for a crowded output elsewhere doesn't hold up a multicast stream" {
+  var switch = Switch.new(3)
+  for tick in 0..20_000 {
+    for input in 0..2 { switch.send(input, 0, "") }
+    if tick % 2 == 0 { switch.multicast(0, [1, 2], "") }
+    switch.tick()
+  }
+
+  expect switch.queued_cells(0, 1) == 0 and switch.queued_cells(0, 2) == 0
+}
+
 // Up to three groups of outputs, which may overlap.
 fn draw_groups(ports: Int, edit rng: random.Rng) -> List<List<Int>> {
   List.filled_by(rng.between(1, 3), _ => {
