@@ -314,7 +314,9 @@ inline fn Arbiter.favor_older_cells(
   var deferred = no_ports
   for rival in contenders(@round, requests, turns).members() {
     invariant every output: Port {
-      if _rest.left.has(output) { open.has(output) and (old turns).rivals.has(output) }
+      if _rest.left.has(output) {
+        open.has(output) and contends(old @round, requests, old turns, output)
+      }
     }
 
     input = @round.source[rival]
@@ -336,8 +338,22 @@ inline fn Arbiter.favor_older_cells(
 // own packet was sent to, where it may be waiting behind a unicast cell. Other unicast cells don't
 // hold it up, and a backlog of them for a crowded output would take turn after turn.
 inline fn contenders(round: Round, requests: Requests, turns: Turns) -> PortSet {
+  proved require every rival: Port {
+    if turns.rivals.has(rival) { requests.has(round.source[rival], rival) }
+  }
+
+  claim every rival: Port { result.has(rival) == contends(round, requests, turns, rival) }
+
   var found = turns.rivals.intersection(turns.multicast)
   for rival in turns.rivals.without(turns.multicast).members() {
+    invariant every o: Port {
+      if _rest.left.has(o) { turns.rivals.has(o) and not turns.multicast.has(o) }
+    }
+
+    invariant every o: Port {
+      found.has(o) == (contends(round, requests, turns, o) and not _rest.left.has(o))
+    }
+
     input = round.source[rival]
     found.add_if(rival, requests.groups[input][round.choice[input]].has(rival))
   }

@@ -218,11 +218,10 @@ pub fn Switch.multicast(edit self, input: Int, outputs: [Int], bytes: [u8]) -> i
   }
 
   if to.is_empty() { fail :no_outputs }
-  if to.count() == 1 {
-    proof has_one_member(to, outputs[0])
-    return @send(input, outputs[0], bytes)
-  }
+  proof has_one_member(to, outputs[0])
+  if to.count() == 1 { return @send(input, outputs[0], bytes) }
 
+  prove is_group_for(to, outputs)
   packet = @new_packet(bytes.size, :multicast(Frozen.of(Multicast { bytes, group: to })))
   for output in to.members() {
     invariant every o: Port {
@@ -268,12 +267,23 @@ spec fn Switch.has_queued(
             and packets[..was.size] == was
             and packets[was.size].id == id
             and packets[was.size].contents.bytes() == bytes
+            and is_group_for(packets[was.size].contents.group(), outputs)
             and packets[was.size].cells == cells_for(bytes.size, @cell_size)
             and packets[was.size].sent_at == @now
         } else {
           packets == was
         }
     }
+}
+
+// A packet is multicast just if it has two different outputs, and its group is then all of them.
+spec fn is_group_for(group: PortSet?, outputs: [Int]) -> Bool {
+  has_several = any output in outputs { output != outputs[0] }
+  if group is some(members) {
+    has_several and every output: Port { members.has(output) == outputs.has(output) }
+  } else {
+    not has_several
+  }
 }
 
 inline fn Switch.new_packet(edit self, size: Size, take contents: Contents) -> Packet {

@@ -239,6 +239,6 @@ proof fn longer_queues_keep_countdowns(before: Switch, after: Switch) {
 }
 
 proof fn has_one_member(set: PortSet, member: Port) {
-  require set.count() == 1 and set.has(member)
-  claim every port: Port { set.has(port) == (port == member) } by bits
+  require set.has(member)
+  claim (set.count() == 1) == every port: Port { set.has(port) == (port == member) } by bits
 }
