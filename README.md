@@ -57,13 +57,14 @@ These hold for every switch and any series of calls, of the code that really run
 - **A delivery's times.** Its `sent_at` is the switch's `now` when it was sent, and `wait + cells` is the ticks since. `cells` is the fewest that hold it, and at least one (queue.stet).
 - **The counts.** `queued_cells` and `is_empty` agree with what the queues hold, and so do the requests that the arbiter sees.
 - **The rounds end.** A tick always ends, and the arbiter never panics (arbiter.stet). The `rounds` that a tick reports is within its limit. That the pairing really stops at the limit, and no sooner, is only tested.
-- **The rotating pick.** In every round, however busy, each output grants the nearest requester at or after its priority, and each input accepts the nearest grant. The one exception is that a multicast cell may give way to an older multicast cell (arbiter.stet). That it does so whenever NOTES.md says, and to the oldest, is only tested.
+- **The rotating pick.** In every round, however busy, each output grants the nearest requester at or after its priority, and each input accepts the nearest grant. The one exception is giving way (arbiter.stet).
+- **Giving way.** A cell gives up its turn only if it's multicast, and only to an older cell that's either multicast or bound for one of the outputs that its own packet was sent to. It always gives way to the oldest such cell that's granted in that round, except in a first round once its input has counted three times (arbiter.stet). That the count is kept exactly as NOTES.md says is only tested.
 
 Outside the arbiter, the proofs are about calls that return, and don't rule out a panic. Indexes and sums that aren't proved safe are checked at run time. So are a wait's not being negative, and a spilled packet's header being in one chunk. The proofs take the compiler and the claims of Stet's standard library on trust.
 
 ## What's only tested
 - That a tick makes exactly the pairs that iSLIP and the rules in NOTES.md would, and that `rounds` is exactly how many that took.
-- That queues are served far sooner than the proved bound, and that a split multicast stream comes together again if its input sends nothing else.
+- That queues are served far sooner than the proved bound, and that a split multicast stream comes together again, alone or mixed with unicast packets at up to 80% load.
 - The statistics: that `waits` records each delivery's wait, and its count, mean, longest, percentiles and histogram.
 - That `queued_cells`, `is_empty`, `mean` and `longest` stay cheap in a long run.
 - That ordinary use doesn't panic, that a refusal names the right problem, and that slots are used again.

@@ -88,16 +88,18 @@ pub spec fn Arbiter.has_taken_turns(
 }
 
 // Each input that one of `outputs` granted has chosen the first such output, going round from its
-// priority, or else one whose cell that output's gives way to.
+// priority, or else the oldest cell that that output's gives way to. In a first round, it gives way
+// just if it has done so fewer than three times since its priority moved.
 spec fn accepts_in_turn(
   round: Round,
   requests: Requests,
   outputs: PortSet,
-  priorities: Priorities,
+  before: Arbiter,
+  is_first_round: Bool,
 ) -> Bool {
   every output: Port {
     input = round.source[output]
-    start = priorities.accept[input]
+    start = before.priorities.accept[input]
     is_first = every other: Port {
       if outputs.has(other) and round.source[other] == input {
         steps_round(start, output) <= steps_round(start, other)
@@ -105,7 +107,17 @@ spec fn accepts_in_turn(
     }
 
     if outputs.has(output) and is_first {
-      may_take_turn(requests, input, round.choice[input], output)
+      if is_first_round and before.deferrals[input] >= 3 {
+        round.choice[input] == output
+      } else {
+        may_take_turn(requests, input, round.choice[input], output) and every other: Port {
+          if outputs.has(other)
+              and round.source[other] == input
+              and may_take_turn(requests, input, other, output) {
+            not has_older_cell(requests, input, other, round.choice[input])
+          }
+        }
+      }
     }
   }
 }
@@ -113,12 +125,18 @@ spec fn accepts_in_turn(
 // An output's turn is its own, except that a multicast cell may give way to an older cell that's
 // multicast too, or is bound for one of its own packet's outputs.
 spec fn may_take_turn(requests: Requests, input: Port, taker: Port, in_turn: Port) -> Bool {
-  taken = requests.head(input, taker)
-  due = requests.head(input, in_turn)
   taker == in_turn
     or (requests.group(input, in_turn) is some(group)
       and (requests.multicast[input].has(taker) or group.has(taker))
-      and (taken.packet < due.packet or (taken.packet == due.packet and taken.cell < due.cell)))
+      and has_older_cell(requests, input, taker, in_turn))
+}
+
+// The input's next cell for `output` is from an earlier packet than its next for `other`, or is an
+// earlier cell of the same packet.
+spec fn has_older_cell(requests: Requests, input: Port, output: Port, other: Port) -> Bool {
+  a = requests.head(input, output)
+  b = requests.head(input, other)
+  a.packet < b.packet or (a.packet == b.packet and a.cell < b.cell)
 }
 
 // A countdown for a request, which every tick that doesn't serve it lowers. Its digits are how far
@@ -235,7 +253,7 @@ inline fn Arbiter.run_round(
 
   // Every round goes by the arbiter's own priorities.
   claim @round.grants_in_turn(open, old @priorities) and @round.requesters == old @round.requesters
-  claim accepts_in_turn(@round, requests, open, old @priorities)
+  claim accepts_in_turn(@round, requests, open, old self, is_first_round)
 
   claim @is_sound(requests, outputs, idle_inputs)
   claim overlooks_nothing(requests, outputs, idle_inputs, open.without(outputs))
@@ -251,6 +269,7 @@ inline fn Arbiter.run_round(
   }
 
   deferred = @favor_older_cells(requests, is_first_round, edit turns, proof_only(open))
+  prove accepts_in_turn(@round, requests, open, old self, is_first_round)
   joined = @share_cells(requests, turns, open.without(turns.picked))
   proof round_is_sound(old self, self, requests, outputs, idle_inputs, open, turns, joined)
   spec added = @round.choice[@round.source[open.first_from(0)]]
@@ -311,6 +330,12 @@ inline fn Arbiter.favor_older_cells(
     may_take_turn(requests, input, @round.choice[input], (old @round).choice[input])
   }
 
+  claim every output: Port {
+    if contends(old @round, requests, old turns, output) {
+      @has_weighed(requests, is_first_round, output)
+    }
+  }
+
   var deferred = no_ports
   for rival in contenders(@round, requests, turns).members() {
     invariant every output: Port {
@@ -319,8 +344,15 @@ inline fn Arbiter.favor_older_cells(
       }
     }
 
+    invariant every output: Port {
+      if contends(old @round, requests, old turns, output) and not _rest.left.has(output) {
+        @has_weighed(requests, is_first_round, output)
+      }
+    }
+
     input = @round.source[rival]
     chosen = @round.choice[input]
+    prove requests.has(input, rival) and requests.has(input, chosen)
     heads = requests.heads[input]
     may_defer = (not is_first_round) | (@deferrals[input] < max_deferrals)
     wins = may_defer & heads[rival].is_older(heads[chosen])
