@@ -202,8 +202,10 @@ pub simd fn Arbiter.match_ports(edit self, requests: Requests, rounds: Rounds) -
   spec var first = self
   spec var first_paired = no_ports
   while not open.is_empty() {
-    // The pairs so far keep the rules, and the round has every request that could still be met.
+    // The pairs so far keep the rules.
     invariant @is_sound(requests, outputs, idle_inputs)
+
+    // The round has every request that could still be met.
     invariant @is_ready(requests, outputs, idle_inputs, open)
     invariant count <= outputs.size()
     invariant if count == 0 {
