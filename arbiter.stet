@@ -389,7 +389,7 @@ inline fn contenders(round: Round, requests: Requests, turns: Turns) -> PortSet 
     }
 
     input = round.source[rival]
-    found.add_if(rival, requests.groups[input][round.choice[input]].has(rival))
+    found.add_if(rival, requests.heads[input][round.choice[input]].group.has(rival))
   }
 
   found

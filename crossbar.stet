@@ -460,7 +460,7 @@ inline fn cross(
     }
 
     input = matching.source[output]
-    Head { packet, cell, cells } = requests.advance(input, output)
+    Head { packet, cell, cells, .. } = requests.advance(input, output)
     crossings.push(Crossing { input, output, packet, cell })
     finished.add_if(output, cell + 1 == cells)
   }

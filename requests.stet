@@ -1,10 +1,11 @@
 // What the arbiter knows of the queues: which of them hold a cell, and which cell is next in each.
 // It's kept up to date as they change, so a tick doesn't scan them.
 
-import ./port_set { Port, PortSet, PortSets, max_ports, no_ports }
+import ./port_set { Port, PortSet, max_ports, no_ports }
 
-// The next cell of a queue's first packet, which has `cells` in all.
-pub data Head { packet: Int = 0, cell: Int = 0, cells: Int = 0 }
+// The next cell of a queue's first packet, which has `cells` in all. If that's a multicast packet,
+// `group` is all the outputs that it was sent to.
+pub data Head { packet: Int = 0, cell: Int = 0, cells: Int = 0, group: PortSet = no_ports }
 
 // These two take no branches, since their answers are hard to predict.
 pub fn Head.is_same_cell(self, other: Head) -> Bool {
@@ -25,9 +26,6 @@ pub type Requests {
   pub readonly wanted: PortSet = no_ports,
   // Each queue's next cell, by input and then by output.
   pub readonly heads: List<[Head; max_ports]>,
-  // For each head that's part of a multicast packet, all the outputs that the packet was sent to.
-  // They're apart from the heads, so that unicast traffic never touches them.
-  pub readonly groups: List<PortSets>,
   // The low byte of each head's packet number, so that all of an input's can be compared at once.
   tags: List<[u8; max_ports]>,
 } where inputs_for.size == max_ports and multicast.size == max_ports
@@ -41,7 +39,7 @@ pub type Requests {
   claim every input: Port, output: Port {
     if @multicast[input].has(output) { @has(input, output) }
   }
-  claim @groups.size == @heads.size and @tags.size == @heads.size
+  claim @tags.size == @heads.size
   claim every input in 0..@heads.size {
     every output: Port {
       @tags[input][output] == u8.wrap(@heads[input][output].packet)
@@ -53,7 +51,6 @@ pub fn Requests.new(ports: Size = max_ports) -> Requests {
 
   Requests {
     heads: List.filled(ports, [Head {}; max_ports]),
-    groups: List.filled(ports, [no_ports; max_ports]),
     tags: List.filled(ports, [u8(0); max_ports]),
   }
 }
@@ -67,7 +64,7 @@ pub spec fn Requests.head(self, input: Port, output: Port) -> Head {
 
 // The outputs that a queue's first packet was sent to, if it's a multicast one.
 pub spec fn Requests.group(self, input: Port, output: Port) -> PortSet? {
-  if @multicast[input].has(output) { @groups[input][output] } else { none }
+  if @multicast[input].has(output) { @heads[input][output].group } else { none }
 }
 
 // Whether both say the same about one queue.
@@ -101,20 +98,17 @@ pub inline fn Requests.raise(
   cells: Int = 1,
   group: PortSet? = none,
 ) {
-  claim @has(input, output) and @head(input, output) == Head { packet, cells }
+  claim @has(input, output)
+    and @head(input, output) == Head { packet, cells, group: group else no_ports }
   claim @group(input, output) == group
   claim @differs_only_at(old self, input, output)
 
   @inputs_for[output].add(input)
   @wanted.add(output)
-  @heads[input][output] = Head { packet, cells }
+  @multicast[input].remove(output)
+  @multicast[input].add_if(output, group is not none)
+  @heads[input][output] = Head { packet, cells, group: group else no_ports }
   @tags[input][output] = u8.wrap(packet)
-  if group is some(outputs) {
-    @multicast[input].add(output)
-    @groups[input][output] = outputs
-  } else {
-    @multicast[input].remove(output)
-  }
 }
 
 pub inline fn Requests.withdraw(edit self, input: Port, output: Port) {
@@ -136,9 +130,9 @@ pub fn Requests.advance(edit self, input: Port, output: Port) -> Head {
   claim @differs_only_at(old self, input, output)
 
   edit head = @heads[input][output]
-  Head { packet, cell, cells } = head
+  Head { packet, cell, cells, group } = head
   head.cell = cell + 1
-  Head { packet, cell, cells }
+  Head { packet, cell, cells, group }
 }
 
 // How many cells of a queue's first packet have crossed.
