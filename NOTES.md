@@ -5,19 +5,23 @@ None.
 
 ## Rules that must always hold
 1. In a tick, each output takes at most one cell, and each input offers at most one.
-2. When rounds run to completion, no idle input holds a cell for an idle output. So a crowded output never blocks traffic for the others.
+2. When rounds run to completion, no idle input holds a cell for an idle output. So a crowded output never blocks cells that are queued for the others.
 3. Packets from one input to one output arrive in the order they were sent, whether they're for one output or for several.
-4. Every packet reaches each of its outputs exactly once, with the bytes that were sent, and reaches no other output.
+4. Every copy of a packet is either reported as dropped when it's sent, or reaches its output exactly once, with the bytes that were sent. A dropped copy never crosses, and a packet reaches no other output. A switch without a buffer drops nothing.
 5. No queue waits forever, however much other traffic there is.
 6. The waiting times that are reported are the ones that the packets had.
 7. A cell gives up its turn only if it's multicast, and only to an older cell that's either multicast or bound for one of its own packet's outputs.
+8. An input's places in use are exactly the cells that it still has to send, each counted once, and never exceed its buffer.
+9. Asking beforehand gives the answer that sending would.
 
 ## Other rules
 - One cell may go to several outputs in the same tick.
 - A packet for several outputs waits in the input's ordinary queue for each of them.
 - In every round, an input accepts the grant whose turn it is. But if that one is for a multicast cell, it offers the oldest of that cell, the other multicast cells granted to it in that round, and the unicast cells granted to it in that round by any of that packet's outputs.
-  - Those outputs are all that the packet in turn was sent to, even ones that already have it. They aren't those of an older multicast packet that it might give way to.
+  - Those outputs are all that accepted the packet in turn, even ones that already have it. They aren't those of an older multicast packet that it might give way to.
   - Older means from a packet sent earlier, or an earlier cell of the same packet.
   - In first rounds an input gives way at most three times before its priority moves on, whether to multicast or to unicast cells.
-- A packet with just one output is unicast, even if it's sent by `multicast`.
+- A packet that just one output accepts is unicast, even if it's sent by `multicast`.
 - An input that has accepted a multicast cell goes on requesting, in that tick's later rounds, the free outputs that need the same cell next.
+- The drops that a caller can read are those of the last packet that got a number. A tick, a question, a call that fails and clearing the counts all leave them as they are.
+- A switch without a buffer has no places or counts to give, and answers none, not 0. Clearing its counts does nothing.
