@@ -8,7 +8,10 @@ pub module
 
 part proofs/crossbar
 
+import ./admission { Verdict }
 import ./arbiter { Arbiter, Matching, newcomers_keep_countdown, turn_comes_nearer }
+import ./ledger { Ledger }
+import ./places { inputs_freeing }
 import ./port_set { Port, PortSet, max_ports, no_ports }
 import ./queue { Contents, Multicast, Packet, Queues, cells_for, cells_in }
 import ./requests { Head, Requests }
@@ -28,6 +31,18 @@ pub type RoundLimit = arbiter.RoundLimit
 // output or flow, make your own with `Waits.new()`, and `record` each delivery's wait.
 pub type Waits = waits.Waits
 pub type Percent = waits.Percent
+
+// A finite buffer for each input: its `size` in cells, and how its queues share it.
+pub type Buffer = admission.Buffer
+pub type BufferSize = admission.BufferSize
+pub type Sharing = admission.Sharing
+
+// An `output` that drops its copy of a packet, and the `reason`.
+pub type Drop = admission.Drop
+pub type DropReason = admission.DropReason
+
+// The places that an input has in use.
+pub type Occupancy = ledger.Occupancy
 
 pub type Problem = no_such_input(Int) | no_such_output(Int) | no_outputs
 
@@ -86,6 +101,8 @@ pub type Switch {
   pub readonly ports: PortCount,
   pub readonly cell_size: CellSize,
   pub readonly rounds: Rounds,
+  // Without one, queues have no limit.
+  pub readonly buffer: Buffer?,
   // The ticks so far.
   pub readonly now: Int,
   // The waits of the deliveries so far. A multicast packet counts once for each output.
@@ -94,6 +111,8 @@ pub type Switch {
   queues: Queues,
   requests: Requests,
   arbiter: Arbiter,
+  // It stays blank if there's no buffer.
+  ledger: Ledger,
 }
   claim @queues.ports == @ports
   // The arbiter sees what the queues hold: a request for each one that isn't empty, with the next
@@ -104,6 +123,7 @@ pub type Switch {
   claim every method {
     @ports == old @ports and @cell_size == old @cell_size and @rounds == old @rounds
   }
+  claim every method { identical(@buffer, old @buffer) }
   // Only these three add, move or drop a packet, or set the clock.
   claim every pub method except [send, multicast, tick] {
     identical(self, Switch { ..old self, waits: @waits })
@@ -157,8 +177,10 @@ pub fn Switch.new(
   ports: PortCount,
   cell_size: CellSize = 64,
   rounds: Rounds = :to_completion,
+  buffer: Buffer? = none,
 ) -> Switch {
   claim result.ports == ports and result.cell_size == cell_size and result.rounds == rounds
+  claim identical(result.buffer, buffer)
   claim result.now == 0 and result.packets_sent == 0
   claim every input: Port, output: Port { result.queued(input, output) == [] }
 
@@ -166,17 +188,20 @@ pub fn Switch.new(
     ports,
     cell_size,
     rounds,
+    buffer,
     now: 0,
     waits: Waits.new(),
     packets_sent: 0,
     queues: Queues.new(ports),
     requests: Requests.new(ports),
     arbiter: Arbiter.new(),
+    ledger: Ledger.new(),
   }
 }
 
 // Queues a packet, and returns its number. Packets are numbered from 0, in the order they're sent.
-// Its first cell can cross in the next tick.
+// Its first cell can cross in the next tick. A buffer may drop it, which isn't a failure: see
+// `last_drops`.
 pub inline fn Switch.send(edit self, input: Int, output: Int, bytes: [u8]) -> ignorable Int
     fails Problem {
   claim succeeds == (0 <= input < @ports and 0 <= output < @ports)
@@ -190,9 +215,11 @@ pub inline fn Switch.send(edit self, input: Int, output: Int, bytes: [u8]) -> ig
   // The queue is seldom in the cache, and can be loaded while the bytes are copied.
   @requests.prefetch(from, to)
   @queues.prefetch_chain(from, to)
-  packet = @new_packet(bytes.size, :unicast(bytes))
-  @push(from, to, packet)
-  proof longer_queues_keep_countdowns(old self, self)
+  if @buffer is not none { return @offer(from, PortSet.only(to), bytes) }
+
+  packet = @next_packet(bytes.size, :unicast(bytes))
+  push(edit @queues, edit @requests, from, to, packet)
+  @packets_sent += 1
   @packets_sent - 1
 }
 
@@ -209,41 +236,40 @@ pub fn Switch.multicast(edit self, input: Int, outputs: [Int], bytes: [u8]) -> i
   claim @keeps_countdowns(old self)
 
   from = @input_port(input)
-  var to = no_ports
-  for at, output in outputs {
-    invariant every k in 0..at { 0 <= outputs[k] < @ports }
-    invariant every o: Port { to.has(o) == outputs[..at].has(o) }
-
-    to.add(@output_port(output))
-  }
-
-  if to.is_empty() { fail :no_outputs }
-  proof has_one_member(to, outputs[0])
-  if to.count() == 1 { return @send(input, outputs[0], bytes) }
-
-  prove is_group_for(to, outputs)
-  packet = @new_packet(bytes.size, :multicast(Frozen.of(Multicast { bytes, group: to })))
-  for output in to.members() {
-    invariant every o: Port {
-      if _rest.left.has(o) { to.has(o) }
-    }
-
-    invariant every i: Port, o: Port {
-      @crossed(i, o) == (old self).crossed(i, o)
-        and @queued(i, o)
-          == if i == from and to.has(o) and not _rest.left.has(o) {
-            (old self).queued(i, o) + [packet]
-          } else {
-            (old self).queued(i, o)
-          }
-    }
-
-    @push(from, output, packet)
-  }
-
-  proof longer_queues_keep_countdowns(old self, self)
-  packet.id
+  to = @output_ports(outputs)
+  if to.count() == 1 { @send(input, outputs[0], bytes) } else { @offer(from, to, bytes) }
 }
+
+// Queues a packet for those of `outputs` that accept it, as if it had been sent to them alone.
+fn Switch.offer(edit self, input: Port, outputs: PortSet, bytes: [u8]) -> Int {
+  var accepted = outputs
+  if @buffer is not none {
+    cells = cells_for(bytes.size, @cell_size)
+    verdict = @judge(input, outputs, cells)
+    @ledger.record(input, outputs, cells, verdict)
+    accepted = outputs.without(verdict.dropped())
+  }
+
+  if accepted.count() == 1 {
+    packet = @next_packet(bytes.size, :unicast(bytes))
+    push(edit @queues, edit @requests, input, accepted.first_from(0), packet)
+  } else if not accepted.is_empty() {
+    packet = @next_packet(bytes.size, :multicast(Frozen.of(Multicast { bytes, group: accepted })))
+    for output in accepted.members() { push(edit @queues, edit @requests, input, output, packet) }
+  }
+
+  @packets_sent += 1
+  @packets_sent - 1
+}
+
+// Which of `outputs` would drop a packet of `cells` that was sent now.
+inline fn Switch.judge(self, input: Port, outputs: PortSet, cells: Size) -> Verdict {
+  buffer = @buffer else return Verdict {}
+  buffer.judge(@ledger.occupancy[input].used, outputs, cells)
+}
+
+// The outputs that dropped the last packet that was sent, in order, and why.
+pub fn Switch.last_drops(self) -> List<Drop> { @ledger.last.drops() }
 
 // A packet with the next number has joined the end of the input's queue for each of `outputs`,
 // once. No other queue has changed, and no cell has moved.
@@ -286,25 +312,32 @@ spec fn is_group_for(group: PortSet?, outputs: [Int]) -> Bool {
   }
 }
 
-inline fn Switch.new_packet(edit self, size: Size, take contents: Contents) -> Packet {
-  @packets_sent += 1
-  Packet { id: @packets_sent - 1, cells: cells_for(size, @cell_size), sent_at: @now, contents }
+inline fn Switch.next_packet(self, size: Size, take contents: Contents) -> Packet {
+  Packet { id: @packets_sent, cells: cells_for(size, @cell_size), sent_at: @now, contents }
 }
 
-inline fn Switch.push(edit self, input: Port, output: Port, take packet: Packet) {
-  proved require input < @ports and output < @ports
-  proved require packet.cells >= 1 and packet.id < @packets_sent
-  proved require is_in_order(@queued(input, output), packet.id)
-  claim @queued(input, output) == (old self).queued(input, output) + [packet]
-  claim @queues.differs_only_at(old @queues, input, output)
-  claim every i: Port, o: Port { @crossed(i, o) == (old self).crossed(i, o) }
+inline fn push(
+  edit queues: Queues,
+  edit requests: Requests,
+  input: Port,
+  output: Port,
+  take packet: Packet,
+) {
+  proved require input < queues.ports and output < queues.ports
+  proved require packet.cells >= 1 and is_in_order(queues.packets(input, output), packet.id)
+  proved require mirrors(requests, queues, input, output)
+  claim queues.packets(input, output) == (old queues).packets(input, output) + [packet]
+  claim mirrors(requests, queues, input, output)
+  claim requests.head(input, output).cell == (old requests).head(input, output).cell
+  claim queues.differs_only_at(old queues, input, output)
+  claim requests.differs_only_at(old requests, input, output)
 
-  prove cells_in(@queued(input, output)) >= @queued(input, output).size
-  if @queues.cells(input, output) == 0 {
-    @requests.raise(input, output, packet.id, packet.cells, packet.contents.group())
+  prove cells_in(queues.packets(input, output)) >= queues.packets(input, output).size
+  if queues.cells(input, output) == 0 {
+    requests.raise(input, output, packet.id, packet.cells, packet.contents.group())
   }
 
-  @queues.push(input, output, packet)
+  queues.push(input, output, packet)
 }
 
 // Pairs inputs with outputs, and moves a cell across each pair.
@@ -371,6 +404,7 @@ pub fn Switch.tick(edit self) -> ignorable Tick {
 
   matching = @arbiter.match_ports(@requests, @rounds)
   @now += 1
+  if @buffer is not none { @ledger.release(inputs_freeing(@requests, matching)) }
 
   var crossings = List<Crossing>()
   finished = cross(edit @requests, matching, edit crossings)
@@ -555,8 +589,7 @@ spec fn Delivery.is_of(self, packet: Packet, input: Port, output: Port, now: Int
     and @sent_at + @wait + @cells == now
 }
 
-// The cells that an input holds for an output. Queues have no limit, so to model a finite buffer,
-// look at this before you send.
+// The cells that an input holds for an output, multicast ones included.
 pub fn Switch.queued_cells(self, input: Int, output: Int) -> Int fails Problem {
   claim succeeds == (0 <= input < @ports and 0 <= output < @ports)
   claim if succeeds {
@@ -567,7 +600,13 @@ pub fn Switch.queued_cells(self, input: Int, output: Int) -> Int fails Problem {
   @queues.cells(from, to) - @requests.crossed(from, to)
 }
 
-// Whether everything that was sent has been delivered.
+// The places in use in an input's buffer, or none if the switch has no buffer.
+pub fn Switch.occupancy(self, input: Int) -> Occupancy? fails Problem {
+  from = @input_port(input)
+  if @buffer is none { none } else { @ledger.occupancy[from] }
+}
+
+// Whether everything that was sent has been delivered or dropped.
 pub fn Switch.is_empty(self) -> Bool {
   claim result == every input: Port, output: Port { @queued(input, output) == [] }
 
@@ -593,4 +632,17 @@ fn Switch.input_port(self, input: Int) -> Port {
 fn Switch.output_port(self, output: Int) -> Port {
   if not (0 <= output < @ports) { fail Problem.no_such_output(output) }
   output
+}
+
+inline fn Switch.output_ports(self, outputs: [Int]) -> PortSet {
+  var ports = no_ports
+  for at, output in outputs {
+    invariant every k in 0..at { 0 <= outputs[k] < @ports }
+    invariant every o: Port { ports.has(o) == outputs[..at].has(o) }
+
+    ports.add(@output_port(output))
+  }
+
+  if ports.is_empty() { fail Problem.no_outputs }
+  ports
 }

@@ -30,6 +30,12 @@ pub fn PortSet.below(count: Int) -> PortSet {
   PortSet(u64.max_value() >> (max_ports - count))
 }
 
+pub fn PortSet.only(port: Port) -> PortSet {
+  claim every other: Port { result.has(other) == (other == port) }
+
+  PortSet(1) << port
+}
+
 pub fn PortSet.bits(self) -> u64 { u64(self) }
 
 pub fn PortSet.has(self, port: Port) -> Bool { (self >> port) & 1 == 1 }
