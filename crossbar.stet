@@ -35,9 +35,17 @@ pub type Percent = waits.Percent
 // A finite buffer for each input: its `size` in cells, and how its queues share it.
 pub type Buffer = admission.Buffer
 pub type BufferSize = admission.BufferSize
-pub type Sharing = admission.Sharing
 
-// An `output` that drops its copy of a packet, and the `reason`.
+// When an output accepts a packet that fits in the buffer:
+// - `:free`: always.
+// - `:fixed(cap)`: if its queue, with the packet, would hold at most `cap` cells.
+// - `:dynamic(factor)`: if its queue, without the packet, holds fewer cells than `factor` times the
+//   input's free places. That's a power of two from 1/64 to 64. The default is `:dynamic(1.0)`.
+pub type Sharing = admission.Sharing
+pub type QueueCap = admission.QueueCap
+pub type Factor = admission.Factor
+
+// An `output` that drops its copy of a packet, and the `reason`: `:full` or `:over_limit`.
 pub type Drop = admission.Drop
 pub type DropReason = admission.DropReason
 
@@ -265,7 +273,8 @@ fn Switch.offer(edit self, input: Port, outputs: PortSet, bytes: [u8]) -> Int {
 // Which of `outputs` would drop a packet of `cells` that was sent now.
 inline fn Switch.judge(self, input: Port, outputs: PortSet, cells: Size) -> Verdict {
   buffer = @buffer else return Verdict {}
-  buffer.judge(@ledger.occupancy[input].used, outputs, cells)
+  used = @ledger.occupancy[input].used
+  buffer.judge(used, outputs, cells, output => @cells_waiting(input, output))
 }
 
 // The outputs that dropped the last packet that was sent, in order, and why.
@@ -596,8 +605,13 @@ pub fn Switch.queued_cells(self, input: Int, output: Int) -> Int fails Problem {
     result == cells_in(@queued(input, output)) - @crossed(input, output)
   }
 
-  (from, to) = (@input_port(input), @output_port(output))
-  @queues.cells(from, to) - @requests.crossed(from, to)
+  @cells_waiting(@input_port(input), @output_port(output))
+}
+
+inline fn Switch.cells_waiting(self, input: Port, output: Port) -> Int {
+  proved require input < @ports and output < @ports
+
+  @queues.cells(input, output) - @requests.crossed(input, output)
 }
 
 // The places in use in an input's buffer, or none if the switch has no buffer.

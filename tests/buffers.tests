@@ -1,5 +1,5 @@
 // Finite buffers, case by case. A cell is one byte here, so a packet's size is its cells.
-import crossbar { Buffer, Delivery, Drop, Sharing, Switch }
+import crossbar { Buffer, Delivery, Drop, Factor, Sharing, Switch }
 
 fn buffered(ports: Int, size: Int, sharing: Sharing) -> Switch {
   Switch.new(ports, cell_size: 1, buffer: Buffer { size, sharing })
@@ -8,6 +8,8 @@ fn buffered(ports: Int, size: Int, sharing: Sharing) -> Switch {
 fn cells(count: Size) -> List<u8> { List.filled(count, u8(0)) }
 
 fn full(output: Int) -> Drop { Drop { output, reason: :full } }
+
+fn over_limit(output: Int) -> Drop { Drop { output, reason: :over_limit } }
 
 // The places in use at each input.
 fn used(switch: Switch) -> List<Int> {
@@ -54,6 +56,89 @@ test "a cell is stored once, until its last output takes it" {
     expect crossings.map(crossing => (crossing.output, crossing.cell)) == taken
     expect used(switch) == [0, places, 0]
   }
+}
+
+test "a fixed cap counts the packet itself, and a full buffer comes first" {
+  var switch = buffered(3, 10, :fixed(3))
+  switch.send(0, 0, cells(2))
+  switch.multicast(0, [0, 1, 2, 0], cells(2))
+  expect switch.last_drops() == [over_limit(0)]
+  switch.send(0, 0, cells(1))
+  expect switch.last_drops() == []
+  switch.multicast(0, [0, 1], cells(6))
+  expect switch.last_drops() == [full(0), full(1)] and used(switch) == [5, 0, 0]
+  expect drain(edit switch).size == 4
+}
+
+test "a dynamic threshold falls as the buffer fills" {
+  (factor, first, second) = each((1.0, 6, 3), (2.0, 8, 3), (0.5, 4, 3))
+  var switch = buffered(2, 12, :dynamic(factor))
+  for output in 0..2 {
+    for _ in 0..12 {
+      switch.send(0, output, cells(1))
+      expect switch.last_drops().all(drop => drop == over_limit(output))
+    }
+  }
+
+  expect switch.queued_cells(0, 0) == first and switch.queued_cells(0, 1) == second
+}
+
+expect Buffer { size: 8 }.sharing == :dynamic(1.0)
+
+test "a factor is a power of two from 1/64 to 64" {
+  for power in -8..=8 {
+    expect (Factor.of(F64(2).powi(power)) is not none) == (power.abs() <= 6)
+  }
+
+  for number in [
+    0.0,
+    -1.0,
+    3.0,
+    0.75,
+    0.02,
+    1.0 + F64.epsilon(),
+    1e300,
+    F64.infinity(),
+    0.0 / 0.0,
+  ] {
+    expect Factor.of(number) is none
+  }
+}
+
+test "a threshold isn't rounded, however small or large it is" {
+  // One free place gives a threshold of 1/64, which an empty queue is under.
+  var small = buffered(1, 1, :dynamic(1.0 / 64.0))
+  small.send(0, 0, cells(1))
+  expect small.last_drops() == []
+
+  // With one cell queued, 64 free places give a threshold of just 1, and 65 give more.
+  for (size, drops) in [(65, 1), (66, 0)] {
+    var switch = buffered(1, size, :dynamic(1.0 / 64.0))
+    for _ in 0..2 { switch.send(0, 0, cells(1)) }
+    expect switch.last_drops().size == drops
+  }
+
+  var huge = buffered(1, Int.max_value(), each(Sharing.dynamic(64.0), :fixed(Int.max_value())))
+  for _ in 0..2 { huge.send(0, 0, cells(3)) }
+  expect used(huge) == [6]
+}
+
+test "a packet that one output accepts is unicast, and doesn't give way" {
+  var switch = buffered(2, 10, :fixed(1))
+  a = switch.send(0, 1, "A")
+  b = switch.multicast(0, [0, 1], "B")
+  expect switch.last_drops() == [over_limit(1)]
+  expect switch.tick().deliveries.map(delivery => (delivery.packet, delivery.output)) == [(b, 0)]
+  expect switch.tick().deliveries.map(delivery => (delivery.packet, delivery.output)) == [(a, 1)]
+  expect switch.is_empty()
+}
+
+test "a multicast cell doesn't give way for an output that dropped it" {
+  var switch = buffered(3, 10, :fixed(1))
+  switch.send(0, 2, "A")
+  b = switch.multicast(0, [0, 1, 2], "B")
+  expect switch.last_drops() == [over_limit(2)]
+  expect switch.tick().deliveries.map(delivery => delivery.packet) == [b, b]
 }
 
 test "the last drops are kept until another packet gets a number" {
