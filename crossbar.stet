@@ -277,6 +277,12 @@ inline fn Switch.judge(self, input: Port, outputs: PortSet, cells: Size) -> Verd
   buffer.judge(used, outputs, cells, output => @cells_waiting(input, output))
 }
 
+// What `last_drops` would say if a packet of `size` bytes were sent now, for a source that holds
+// back instead of losing packets. It fails as the send would.
+pub fn Switch.would_drop(self, input: Int, outputs: [Int], size: Size) -> List<Drop> fails Problem {
+  @judge(@input_port(input), @output_ports(outputs), cells_for(size, @cell_size)).drops()
+}
+
 // The outputs that dropped the last packet that was sent, in order, and why.
 pub fn Switch.last_drops(self) -> List<Drop> { @ledger.last.drops() }
 

@@ -123,6 +123,25 @@ test "a threshold isn't rounded, however small or large it is" {
   expect used(huge) == [6]
 }
 
+test "every output is judged at one moment, whether it's asked or sent to" {
+  var switch = buffered(3, 8, :dynamic(1))
+  switch.send(0, 0, cells(4))
+  expect switch.would_drop(0, [0, 1, 2], 4) == [over_limit(0)]
+  expect used(switch) == [4, 0, 0] and switch.last_drops() == []
+  expect switch.multicast(0, [0, 1, 2], cells(4)) == 1
+  expect switch.last_drops() == [over_limit(0)] and used(switch) == [8, 0, 0]
+  expect switch.would_drop(0, [1], 0) == [full(1)]
+  expect switch.would_drop(0, [3], 1) fails :no_such_output(3)
+  expect switch.multicast(0, [1, 3], cells(1)) fails :no_such_output(3)
+  expect switch.last_drops() == [over_limit(0)] and used(switch) == [8, 0, 0]
+}
+
+test "a question's length is in bytes" {
+  switch = Switch.new(1, cell_size: 64, buffer: Buffer { size: 2 })
+  expect switch.would_drop(0, [0], 128) == []
+  expect switch.would_drop(0, [0], each(129, 1 << 56)) == [full(0)]
+}
+
 test "a packet that one output accepts is unicast, and doesn't give way" {
   var switch = buffered(2, 10, :fixed(1))
   a = switch.send(0, 1, "A")
@@ -156,10 +175,14 @@ test "a switch without a buffer drops nothing, and has no figures" {
   var switch = Switch.new(2, cell_size: 1)
   switch.multicast(0, [0, 1], cells(1000))
   expect switch.last_drops() == [] and switch.occupancy(0) is none
+  expect switch.would_drop(0, [0, 1], 1 << 56) == []
 }
 
-test "the figures for a port that the switch lacks are refused" {
+test "figures and questions for a port that the switch lacks are refused" {
   switch = each(Switch.new(4), buffered(4, 8, :free))
   port = each(-1, 4, 64, Int.max_value(), Int.min_value())
   expect switch.occupancy(port) fails :no_such_input(port)
+  expect switch.would_drop(port, [port], 1) fails :no_such_input(port)
+  expect switch.would_drop(0, [0, port], 1) fails :no_such_output(port)
+  expect switch.would_drop(0, [], 1) fails :no_outputs
 }
