@@ -49,8 +49,13 @@ pub type Factor = admission.Factor
 pub type Drop = admission.Drop
 pub type DropReason = admission.DropReason
 
-// The places that an input has in use.
+// The places that an input has in use (`used`), and the most that it has had (`peak`).
 pub type Occupancy = ledger.Occupancy
+
+// What was `offered`, and what was dropped as `full` and as `over_limit`. Each is a Tally of
+// `copies` and their `cells`. A copy is one packet for one of its distinct outputs.
+pub type Counts = ledger.Counts
+pub type Tally = ledger.Tally
 
 pub type Problem = no_such_input(Int) | no_such_output(Int) | no_outputs
 
@@ -132,8 +137,9 @@ pub type Switch {
     @ports == old @ports and @cell_size == old @cell_size and @rounds == old @rounds
   }
   claim every method { identical(@buffer, old @buffer) }
-  // Only these three add, move or drop a packet, or set the clock.
-  claim every pub method except [send, multicast, tick] {
+  // Only the first three add, move or drop a packet, or set the clock. The last changes just
+  // figures, as its own claim says.
+  claim every pub method except [send, multicast, tick, reset_counts] {
     identical(self, Switch { ..old self, waits: @waits })
   }
 
@@ -203,7 +209,7 @@ pub fn Switch.new(
     queues: Queues.new(ports),
     requests: Requests.new(ports),
     arbiter: Arbiter.new(),
-    ledger: Ledger.new(),
+    ledger: Ledger.new(if buffer is none { 0 } else { ports }),
   }
 }
 
@@ -620,10 +626,21 @@ inline fn Switch.cells_waiting(self, input: Port, output: Port) -> Int {
   @queues.cells(input, output) - @requests.crossed(input, output)
 }
 
-// The places in use in an input's buffer, or none if the switch has no buffer.
+// An input's places in use, and their peak. This and the two below are none without a buffer.
 pub fn Switch.occupancy(self, input: Int) -> Occupancy? fails Problem {
   from = @input_port(input)
   if @buffer is none { none } else { @ledger.occupancy[from] }
+}
+
+// What an input has offered to an output, and what that output has dropped.
+pub fn Switch.counts(self, input: Int, output: Int) -> Counts? fails Problem {
+  (from, to) = (@input_port(input), @output_port(output))
+  if @buffer is none { none } else { @ledger.counts[from][to] }
+}
+
+// The same for the whole switch.
+pub fn Switch.total_counts(self) -> Counts? {
+  if @buffer is none { none } else { @ledger.total }
 }
 
 // Whether everything that was sent has been delivered or dropped.
@@ -643,6 +660,13 @@ pub fn Switch.is_empty(self) -> Bool {
 // Forgets the waits so far, as after a warm-up. Packets that are still queued keep their whole
 // wait.
 pub fn Switch.reset_waits(edit self) { @waits = Waits.new() }
+
+// Clears the counts, as after a warm-up, and sets each peak to the places now in use.
+pub fn Switch.reset_counts(edit self) {
+  claim identical(self, Switch { ..old self, ledger: @ledger })
+
+  @ledger.reset_counts()
+}
 
 fn Switch.input_port(self, input: Int) -> Port {
   if not (0 <= input < @ports) { fail Problem.no_such_input(input) }

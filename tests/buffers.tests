@@ -1,5 +1,5 @@
 // Finite buffers, case by case. A cell is one byte here, so a packet's size is its cells.
-import crossbar { Buffer, Delivery, Drop, Factor, Sharing, Switch }
+import crossbar { Buffer, Counts, Delivery, Drop, Factor, Sharing, Switch, Tally }
 
 fn buffered(ports: Int, size: Int, sharing: Sharing) -> Switch {
   Switch.new(ports, cell_size: 1, buffer: Buffer { size, sharing })
@@ -15,6 +15,18 @@ fn over_limit(output: Int) -> Drop { Drop { output, reason: :over_limit } }
 fn used(switch: Switch) -> List<Int> {
   range(switch).map(input => switch.occupancy(input)?.used else panic("no buffer"))
 }
+
+fn peaks(switch: Switch) -> List<Int> {
+  range(switch).map(input => switch.occupancy(input)?.peak else panic("no buffer"))
+}
+
+// The counts for each pair of ports, and then for the whole switch.
+fn all_counts(switch: Switch) -> List<Counts?> {
+  pairs = range(switch).flat_map(input => range(switch).map(output => switch.counts(input, output)))
+  pairs + [switch.total_counts()]
+}
+
+fn tally(copies: Int, cells: Int) -> Tally { Tally { copies, cells } }
 
 fn range(switch: Switch) -> List<Int> { List.filled_by(switch.ports, port => port) }
 
@@ -35,6 +47,11 @@ test "a packet is accepted or dropped whole" {
   switch.tick()
   expect used(switch) == [2, 3]
   expect switch.send(0, 1, cells(2)) == 3 and switch.last_drops() == []
+  expect switch.total_counts() == Counts { offered: tally(4, 11), full: tally(1, 2) }
+  expect switch.counts(0, 1) == Counts { offered: tally(2, 4), full: tally(1, 2) }
+  expect peaks(switch) == [4, 4]
+  switch.reset_counts()
+  expect all_counts(switch).all(counts => counts == Counts {}) and peaks(switch) == [4, 3]
   expect drain(edit switch).map(delivery => delivery.packet).sorted() == [0, 2, 3]
   expect switch.waits.count == 3
 }
@@ -67,6 +84,8 @@ test "a fixed cap counts the packet itself, and a full buffer comes first" {
   expect switch.last_drops() == []
   switch.multicast(0, [0, 1], cells(6))
   expect switch.last_drops() == [full(0), full(1)] and used(switch) == [5, 0, 0]
+  expect switch.total_counts()
+    == Counts { offered: tally(7, 21), full: tally(2, 12), over_limit: tally(1, 2) }
   expect drain(edit switch).size == 4
 }
 
@@ -126,13 +145,17 @@ test "a threshold isn't rounded, however small or large it is" {
 test "every output is judged at one moment, whether it's asked or sent to" {
   var switch = buffered(3, 8, :dynamic(1))
   switch.send(0, 0, cells(4))
+  before = all_counts(switch)
   expect switch.would_drop(0, [0, 1, 2], 4) == [over_limit(0)]
+  expect all_counts(switch) == before and peaks(switch) == [4, 0, 0]
   expect used(switch) == [4, 0, 0] and switch.last_drops() == []
   expect switch.multicast(0, [0, 1, 2], cells(4)) == 1
   expect switch.last_drops() == [over_limit(0)] and used(switch) == [8, 0, 0]
+  after = all_counts(switch)
   expect switch.would_drop(0, [1], 0) == [full(1)]
   expect switch.would_drop(0, [3], 1) fails :no_such_output(3)
   expect switch.multicast(0, [1, 3], cells(1)) fails :no_such_output(3)
+  expect all_counts(switch) == after and peaks(switch) == [8, 0, 0]
   expect switch.last_drops() == [over_limit(0)] and used(switch) == [8, 0, 0]
 }
 
@@ -160,6 +183,48 @@ test "a multicast cell doesn't give way for an output that dropped it" {
   expect switch.tick().deliveries.map(delivery => delivery.packet) == [b, b]
 }
 
+test "beside a crowded output, a dynamic threshold loses none of the others' packets" {
+  (sharing, lost, expected_peaks) =
+    each((Sharing.free, [969, 242, 242], [16, 16, 0]), (:dynamic(1), [985, 0, 0], [9, 8, 0]))
+  var switch = buffered(3, 16, sharing)
+  for t in 0..1000 {
+    for input in 0..2 { switch.send(input, 0, cells(1)) }
+    if t % 4 == 0 { switch.multicast(0, [1, 2], cells(1)) }
+    switch.tick()
+  }
+
+  for output in 0..3 {
+    column = range(switch).filter_map(input => switch.counts(input, output))
+    expect column.sum(counts => counts.offered.copies) == if output == 0 { 2000 } else { 250 }
+    expect column.sum(counts => counts.full.copies + counts.over_limit.copies) == lost[output]
+  }
+
+  expect peaks(switch) == expected_peaks
+}
+
+test "clearing the counts and forgetting the waits don't affect each other" {
+  var switch = buffered(2, 4, :free)
+  for _ in 0..5 { switch.send(0, 0, cells(1)) }
+  switch.tick()
+  counts = all_counts(switch)
+  switch.reset_waits()
+  expect all_counts(switch) == counts and peaks(switch) == [4, 0]
+  switch.tick()
+  switch.reset_counts()
+  expect switch.waits.histogram() == [(1, 1)] and switch.last_drops() == [full(0)]
+}
+
+// This runs out of time if a look goes through the queue, which grows to 200,000 packets.
+test "a run can look at the figures, and ask about a packet, in every tick" {
+  var switch = buffered(64, 1_000_000, :dynamic(1))
+  for t in 0..200_000 {
+    for _ in 0..2 { switch.send(0, 0, "x") }
+    switch.tick()
+    expect switch.occupancy(0)?.used == t + 1 and switch.would_drop(0, [0, 1], 1) == []
+    expect switch.total_counts() == switch.counts(0, 0)
+  }
+}
+
 test "the last drops are kept until another packet gets a number" {
   var switch = buffered(2, 1, :free)
   expect switch.last_drops() == []
@@ -176,12 +241,16 @@ test "a switch without a buffer drops nothing, and has no figures" {
   switch.multicast(0, [0, 1], cells(1000))
   expect switch.last_drops() == [] and switch.occupancy(0) is none
   expect switch.would_drop(0, [0, 1], 1 << 56) == []
+  switch.reset_counts()
+  expect all_counts(switch).all(counts => counts is none)
 }
 
 test "figures and questions for a port that the switch lacks are refused" {
   switch = each(Switch.new(4), buffered(4, 8, :free))
   port = each(-1, 4, 64, Int.max_value(), Int.min_value())
   expect switch.occupancy(port) fails :no_such_input(port)
+  expect switch.counts(port, 0) fails :no_such_input(port)
+  expect switch.counts(0, port) fails :no_such_output(port)
   expect switch.would_drop(port, [port], 1) fails :no_such_input(port)
   expect switch.would_drop(0, [0, port], 1) fails :no_such_output(port)
   expect switch.would_drop(0, [], 1) fails :no_outputs
