@@ -1,10 +1,13 @@
 // Runs a switch, and checks each tick in two ways: against the plain switch, and against the rules
 // in NOTES.md, which hold whichever way the ports are paired.
-import crossbar { Rounds, Switch, Tick }
+import crossbar { Buffer, Counts, Drop, DropReason, Occupancy, Rounds, Switch, Tally, Tick }
 import ./plain { PlainSwitch }
 
 // A packet that an output has yet to get.
 data Owed { packet: Int, bytes: List<u8>, sent_at: Int, crossed: Int = 0, waited: Int = 0 }
+
+// One packet for one of its outputs, and why it was dropped, if it was.
+data Offer { input: Int, output: Int, cells: Int, reason: DropReason? }
 
 pub type Audit {
   pub readonly switch: Switch,
@@ -15,29 +18,83 @@ pub type Audit {
   owed: Map<(Int, Int), List<Owed>>,
   // How many deliveries have had each wait.
   waits: Map<Int, Int>,
+  // Since the counts were cleared: every copy, and the most places that each input has used.
+  offers: List<Offer>,
+  peaks: List<Int>,
 }
 
-pub fn Audit.new(ports: Int, cell_size: Int, rounds: Rounds) -> Audit {
+pub fn Audit.new(ports: Int, cell_size: Int, rounds: Rounds, buffer: Buffer? = none) -> Audit {
   Audit {
-    switch: Switch.new(ports, cell_size, rounds),
-    plain: PlainSwitch.new(ports, cell_size, rounds),
+    switch: Switch.new(ports, cell_size, rounds, buffer),
+    plain: PlainSwitch.new(ports, cell_size, rounds, buffer),
     ticks: 0,
     owed: Map(),
     waits: Map(),
+    offers: [],
+    peaks: List.filled(ports, 0),
   }
 }
 
 pub fn Audit.send(edit self, input: Int, outputs: [Int], bytes: [u8]) {
+  answer = @switch.would_drop(input, outputs, bytes.size)
   packet = match outputs {
     [output] => @switch.send(input, output, bytes)
     else => @switch.multicast(input, outputs, bytes)
   }
 
-  expect packet == @plain.send(input, outputs, bytes)
+  drops = @switch.last_drops()
+  expect drops == answer and (packet, drops) == @plain.send(input, outputs, bytes)
+  cells = max(bytes.size.ceil_div(@switch.cell_size), 1)
   for output in Set.of(outputs) {
-    @owed.get_or_insert((input, output), []).push(Owed { packet, bytes, sent_at: @ticks })
+    reason = drops.first_where(drop => drop.output == output)?.reason
+    @offers.push(Offer { input, output, cells, reason })
+    if reason is none {
+      @owed.get_or_insert((input, output), []).push(Owed { packet, bytes, sent_at: @ticks })
+    }
+
     expect @switch.queued_cells(input, output) == @plain.queued_cells(input, output)
   }
+
+  @check_places(input)
+}
+
+fn Audit.check_places(edit self, input: Int) {
+  buffer = @switch.buffer else return
+  used = @plain.places_used(input)
+  @peaks[input] = max(@peaks[input], used)
+  expect used <= buffer.size
+  expect @switch.occupancy(input) == Occupancy { used, peak: @peaks[input] }
+}
+
+fn Audit.check_counts(self) {
+  if @switch.buffer is none { return }
+  expect @switch.total_counts() == counts_of(@offers)
+  by_pair = @offers.group_by(offer => (offer.input, offer.output))
+  for input in 0..@switch.ports {
+    for output in 0..@switch.ports {
+      expect @switch.counts(input, output) == counts_of(by_pair.get((input, output)) else [])
+    }
+  }
+}
+
+fn counts_of(offers: [Offer]) -> Counts {
+  Counts {
+    offered: tally_of(offers),
+    full: tally_of(offers.filter(offer => offer.reason == :full)),
+    over_limit: tally_of(offers.filter(offer => offer.reason == :over_limit)),
+  }
+}
+
+fn tally_of(offers: [Offer]) -> Tally {
+  Tally { copies: offers.size, cells: offers.sum(offer => offer.cells) }
+}
+
+pub fn Audit.reset_counts(edit self) {
+  @check_counts()
+  @switch.reset_counts()
+  @offers.clear()
+  @peaks = List.filled(@switch.ports, 0)
+  for input in 0..@switch.ports { @check_places(input) }
 }
 
 pub fn Audit.tick(edit self) {
@@ -49,12 +106,14 @@ pub fn Audit.tick(edit self) {
   @settle(tick)
   expect @switch.is_empty() == @owed.is_empty()
   expect tick == @plain.tick()
+  for input in 0..@switch.ports { @check_places(input) }
 }
 
 // Ticks until every packet has arrived.
 pub fn Audit.drain(edit self) {
   while not @owed.is_empty() { @tick() }
   expect Map.of_pairs(@switch.waits.histogram()) == @waits
+  @check_counts()
 }
 
 fn expect_one_cell_per_port(tick: Tick) {

@@ -1,6 +1,6 @@
 // A slow, plain switch to compare the real one with. It uses no masks, keeps every cell as a value
 // of its own, and calls none of the package's code.
-import crossbar { Crossing, Delivery, Rounds, Tick }
+import crossbar { Buffer, Crossing, Delivery, Drop, Rounds, Tick }
 
 data Cell {
   packet: Int,
@@ -8,7 +8,7 @@ data Cell {
   is_last: Bool,
   bytes: List<u8>,
   sent_at: Int,
-  // All the outputs that its packet was sent to.
+  // All the outputs that accepted its packet.
   outputs: Set<Int>,
 }
 
@@ -18,6 +18,7 @@ pub type PlainSwitch {
   ports: Int,
   cell_size: Int,
   rounds: Rounds,
+  buffer: Buffer?,
   now: Int,
   packets_sent: Int,
   // Both are by input, and then by output.
@@ -28,11 +29,12 @@ pub type PlainSwitch {
   deferrals: List<Int>,
 }
 
-pub fn PlainSwitch.new(ports: Int, cell_size: Int, rounds: Rounds) -> PlainSwitch {
+pub fn PlainSwitch.new(ports: Int, cell_size: Int, rounds: Rounds, buffer: Buffer?) -> PlainSwitch {
   PlainSwitch {
     ports,
     cell_size,
     rounds,
+    buffer,
     now: 0,
     packets_sent: 0,
     queues: List.filled(ports, List.filled(ports, List<Cell>())),
@@ -43,22 +45,52 @@ pub fn PlainSwitch.new(ports: Int, cell_size: Int, rounds: Rounds) -> PlainSwitc
   }
 }
 
-pub fn PlainSwitch.send(edit self, input: Int, outputs: [Int], bytes: [u8]) -> Int {
+// Returns the packet's number, and the outputs that dropped it.
+pub fn PlainSwitch.send(edit self, input: Int, outputs: [Int], bytes: [u8]) -> (Int, List<Drop>) {
   var pieces: List<List<u8>> = [[]]
   for byte in bytes {
     if pieces[pieces.size - 1].size == @cell_size { pieces.push([]) }
     pieces[pieces.size - 1].push(byte)
   }
 
+  drops = @judge(input, outputs, pieces.size)
+  accepting = Set.of(outputs.filter(output => not drops.any(drop => drop.output == output)))
   packet = @packets_sent
   @packets_sent += 1
   for index, piece in pieces {
     is_last = index == pieces.size - 1
-    cell = Cell { packet, index, is_last, bytes: piece, sent_at: @now, outputs: Set.of(outputs) }
+    cell = Cell { packet, index, is_last, bytes: piece, sent_at: @now, outputs: accepting }
     for output in cell.outputs { @queues[input][output].push(cell) }
   }
 
-  packet
+  (packet, drops)
+}
+
+fn PlainSwitch.judge(self, input: Int, outputs: [Int], cells: Int) -> List<Drop> {
+  buffer = @buffer else return []
+  free = buffer.size - @places_used(input)
+  var drops = List<Drop>()
+  for output in Set.of(outputs).keys().sorted() {
+    queued = @queued_cells(input, output)
+    is_within_limit = match buffer.sharing {
+      :free => true
+      :fixed(cap) => queued + cells <= cap
+      :dynamic(factor) => F64(queued) < factor * F64(free)
+    }
+
+    if cells > free {
+      drops.push(Drop { output, reason: :full })
+    } else if not is_within_limit {
+      drops.push(Drop { output, reason: :over_limit })
+    }
+  }
+
+  drops
+}
+
+// The different cells in an input's queues.
+pub fn PlainSwitch.places_used(self, input: Int) -> Int {
+  Set.of(@queues[input].flat_map(queue => queue.map(cell => (cell.packet, cell.index)))).size
 }
 
 pub fn PlainSwitch.queued_cells(self, input: Int, output: Int) -> Int {

@@ -1,0 +1,99 @@
+// Traffic that's more than the buffers can hold, with every send and tick audited.
+import crossbar { Buffer, Rounds, Sharing, Switch }
+import random
+import ./audit { Audit }
+
+type Small = Int where 1 <= it <= 4
+type FewPlaces = Int where 1 <= it <= 12
+type FewBytes = Int where 0 <= it <= 6
+type Power = Int where -6 <= it <= 6
+type Rule = free | fixed(FewPlaces) | dynamic(Power)
+type Step = send(u8, u8, List<u8>, FewBytes) | tick | reset_counts
+
+test "any traffic on a small switch with a buffer keeps the rules" (
+  ports: Small,
+  cell_size: Small,
+  limit: Small?,
+  size: FewPlaces,
+  rule: Rule,
+  steps: List<Step>,
+) {
+  sharing: Sharing = match rule {
+    :free => :free
+    :fixed(cap) => :fixed(cap)
+    :dynamic(power) => :dynamic(F64(2).powi(power))
+  }
+
+  rounds: Rounds = if limit is some(n) { :at_most(n) } else { :to_completion }
+  var audit = Audit.new(ports, cell_size, rounds, Buffer { size, sharing }), rng = random.new(1)
+  for step in steps {
+    match step {
+      :send(input, output, others, length) => {
+        outputs = concat([[output], others.first_items(3)]).map(n => Int(n) % ports)
+        audit.send(Int(input) % ports, outputs, rng.bytes(length))
+      }
+      :tick => audit.tick()
+      :reset_counts => audit.reset_counts()
+    }
+  }
+
+  audit.drain()
+}
+
+// A third of the packets include output 0, so multicast cells wait there long after their other
+// outputs have moved on.
+test "heavy traffic beside a crowded output keeps the rules" {
+  set_time_limit(120s)
+  (ports, ticks) = each((3, 200), (12, 60), (64, 20))
+  rounds: Rounds = each(:at_most(1), :to_completion)
+  sharing: Sharing = each(:free, :fixed(5), :dynamic(0.25), :dynamic(2))
+  var audit = Audit.new(ports, 4, rounds, Buffer { size: 16, sharing }), rng = random.new(ports)
+  for tick in 0..ticks {
+    if tick == ticks / 4 { audit.reset_counts() }
+    for input in 0..ports {
+      fanout = if rng.chance(0.3) { 2 + rng.below(8) } else { 1 }
+      var outputs = List.filled_by(fanout, _ => rng.below(ports))
+      if rng.chance(0.33) { outputs[0] = 0 }
+      audit.send(input, outputs, rng.bytes(rng.below(13)))
+    }
+
+    audit.tick()
+  }
+
+  counts = audit.switch.total_counts() else panic("no buffer")
+  expect (if sharing is :free { counts.full } else { counts.over_limit }).copies > 0
+  audit.drain()
+}
+
+test "a buffer that's large enough for queues to spill keeps the rules" {
+  set_time_limit(120s)
+  var audit = Audit.new(3, 2, :to_completion, Buffer { size: 400, sharing: :free })
+  var rng = random.new(1)
+  for _ in 0..300 {
+    for input in 0..2 {
+      outputs: List<Int> = if rng.chance(0.3) { [0, 1 + rng.below(2)] } else { [0] }
+      audit.send(input, outputs, rng.bytes(rng.below(20)))
+    }
+
+    audit.tick()
+  }
+
+  expect audit.switch.queued_cells(0, 0) > 256
+  audit.drain()
+}
+
+test "a buffer that never drops anything gives the same run as none" {
+  ports = each(5, 64)
+  sharing: Sharing = each(:free, :fixed(10_000), :dynamic(1))
+  var without = Switch.new(ports, 4), rng = random.new(ports)
+  var roomy = Switch.new(ports, 4, buffer: Buffer { size: 100_000, sharing })
+  while without.now < 100 or not without.is_empty() {
+    for input in 0..if without.now < 100 { ports } else { 0 } {
+      outputs = List.filled_by(1 + rng.below(3), _ => rng.below(ports))
+      bytes = rng.bytes(rng.below(9))
+      expect roomy.multicast(input, outputs, bytes) == without.multicast(input, outputs, bytes)
+    }
+
+    expect roomy.tick() == without.tick()
+  }
+}
