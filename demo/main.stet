@@ -1,5 +1,5 @@
-// Three small experiments with the package.
-import crossbar { Rounds, Switch, Waits }
+// Four small experiments with the package.
+import crossbar { Buffer, Rounds, Sharing, Switch, Waits }
 import random
 
 const ports = 16
@@ -64,10 +64,65 @@ fn show_waits_by_load() {
   }
 }
 
+const buffer_size = 512
+
+// The percentage of cells that were dropped, at the crowded output and at the others.
+data Loss { crowded: F64, elsewhere: F64 }
+
+// Output 0 is offered about 2 cells a tick, and each of the others about 0.6.
+fn loss_under(sharing: Sharing) -> Loss {
+  var switch = Switch.new(ports, buffer: Buffer { size: buffer_size, sharing }), rng = random.new(1)
+  sizes = [64, 64, 64, 576, 576, 1500]
+  mean_cells = 7.5
+  noise = rng.bytes(1500)
+  for tick in 0..50_000 {
+    if tick == 10_000 { switch.reset_counts() }
+    for input in 0..ports {
+      bytes = noise[..sizes[rng.below(sizes.size)]]
+      if rng.chance(2.0 / F64(ports) / mean_cells) { switch.send(input, 0, bytes) }
+      if rng.chance(0.6 / mean_cells) { switch.send(input, 1 + rng.below(ports - 1), bytes) }
+    }
+
+    switch.tick()
+  }
+
+  Loss { crowded: percent_lost(switch, 0, 1), elsewhere: percent_lost(switch, 1, ports) }
+}
+
+// Of the cells for the outputs from `first` up to `end`.
+fn percent_lost(switch: Switch, first: Int, end: Int) -> F64 {
+  var offered = 0, lost = 0
+  for input in 0..ports {
+    for output in first..end {
+      counts = switch.counts(input, output) else panic("the switch has no buffer")
+      offered += counts.offered.cells
+      lost += counts.full.cells + counts.over_limit.cells
+    }
+  }
+
+  100.0 * F64(lost) / F64(offered)
+}
+
+fn show_loss_by_sharing() {
+  Console.print("\nCells lost with {buffer_size} places an input, when output 0 is crowded:")
+  Console.print("  sharing             output 0  elsewhere")
+  choices: List<(Text, Sharing)> = [
+    ("free", :free),
+    ("fixed, even caps", :fixed(buffer_size / ports)),
+    ("dynamic", :dynamic(1)),
+  ]
+  for (name, sharing) in choices {
+    loss = loss_under(sharing)
+    columns = [loss.crowded, loss.elsewhere].map(lost => "{lost.to_fixed(1)}%".pad_start(11))
+    Console.print("  {name.pad_end(17)}{columns.join("")}")
+  }
+}
+
 fn mean_text(waits: Waits) -> Text { waits.mean().map(mean => mean.to_fixed(1)) else "none" }
 
 fn main() {
   show_each_tick()
   show_crowded_output()
   show_waits_by_load()
+  show_loss_by_sharing()
 }

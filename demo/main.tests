@@ -12,3 +12,10 @@ test "more rounds mean shorter waits" {
   complete = waits_under(0.7, :to_completion).mean() else panic("nothing arrived")
   expect complete < 3.0 and one_round > 10.0
 }
+
+test "beside a crowded output, only a dynamic threshold loses nothing elsewhere" {
+  expect loss_under(:free).elsewhere > 20.0
+  expect 1.0 < loss_under(:fixed(buffer_size / ports)).elsewhere < 10.0
+  dynamic = loss_under(:dynamic(1))
+  expect dynamic.elsewhere == 0.0 and 45.0 < dynamic.crowded < 55.0
+}
