@@ -1,5 +1,5 @@
 // Times a switch of 64 ports under several kinds of traffic. The times include making the traffic.
-import crossbar { Rounds, Switch }
+import crossbar { Buffer, Rounds, Switch }
 import random
 
 const ports = 64
@@ -8,8 +8,8 @@ const ticks = 200_000
 // In each tick, each input sends a packet of `bytes` to `fanout` outputs with this chance.
 data Traffic { name: Text, chance: F64, bytes: Size = 64, fanout: Size = 1 }
 
-fn run(traffic: Traffic, rounds: Rounds) {
-  var switch = Switch.new(ports, rounds: rounds), rng = random.new(1)
+fn run(traffic: Traffic, rounds: Rounds, buffer: Buffer? = none) {
+  var switch = Switch.new(ports, rounds: rounds, buffer: buffer), rng = random.new(1)
   var outputs = List.filled(traffic.fanout, 0), crossings = 0
   payload = rng.bytes(traffic.bytes)
 
@@ -39,4 +39,13 @@ fn main() {
   run(Traffic { name: "1,500 bytes, heavy", chance: 0.95 / 24.0, bytes: 1500 }, :to_completion)
   run(Traffic { name: "one cell to 8 outputs", chance: 0.1, fanout: 8 }, :to_completion)
   run(Traffic { name: "one cell to all outputs", chance: 0.0125, fanout: 64 }, :to_completion)
+
+  buffer = Buffer { size: 512 }
+  run(Traffic { name: "buffered, heavy", chance: 0.95 }, :to_completion, buffer)
+  run(Traffic { name: "buffered, to 8 outputs", chance: 0.1, fanout: 8 }, :to_completion, buffer)
+  run(
+    Traffic { name: "buffered, to all, overloaded", chance: 0.1, fanout: 64 },
+    :to_completion,
+    buffer,
+  )
 }

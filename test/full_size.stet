@@ -1,5 +1,5 @@
 // Sends very large packets and very long queues through 64 ports, and checks all that arrives.
-import crossbar { Switch }
+import crossbar { Buffer, Sharing, Switch }
 import random
 
 const ports = 64
@@ -78,8 +78,51 @@ fn feed_deep_queues_as_they_drain() {
   if deep_sends < 50_000 { panic("only {deep_sends} packets joined a deep queue") }
 }
 
+// Each input is offered more than it can send, some of it for every output, so its buffer fills.
+fn overload_large_buffers(sharing: Sharing) {
+  size = 20_000
+  var switch = Switch.new(ports, buffer: Buffer { size, sharing }), rng = random.new(1)
+  var owed = List.filled(ports * ports, Deque<Int>()), offered = 0, dropped = 0
+  noise = rng.bytes(1500)
+  everyone = List.filled_by(ports, output => output)
+  ticks = 20_000
+  while switch.now < ticks or not switch.is_empty() {
+    for input in 0..ports {
+      if switch.now >= ticks or not rng.chance(0.2) { continue }
+      outputs = if rng.chance(0.01) { everyone[..] } else { everyone[rng.below(ports)..][..1] }
+      bytes = noise[..rng.below(1501)]
+      drops = switch.would_drop(input, outputs, bytes.size)
+      packet = switch.multicast(input, outputs, bytes)
+      if switch.last_drops() != drops { panic("asking and sending disagree") }
+      if (switch.occupancy(input)?.used else panic("no buffer")) > size { panic("it overflowed") }
+      offered += outputs.size
+      dropped += drops.size
+      for output in outputs {
+        if not drops.any(drop => drop.output == output) {
+          owed[input * ports + output].push_back(packet)
+        }
+      }
+    }
+
+    for delivery in switch.tick().deliveries {
+      next = owed[delivery.input * ports + delivery.output].pop_front()
+      if next != delivery.packet { panic("a packet is out of order, or was said to be dropped") }
+    }
+  }
+
+  counts = switch.total_counts() else panic("no buffer")
+  if counts.offered.copies != offered { panic("the copies offered are miscounted") }
+  if counts.full.copies + counts.over_limit.copies != dropped { panic("drops are miscounted") }
+  if dropped < 10_000 { panic("only {dropped} copies were dropped") }
+  if owed.any(packets => not packets.is_empty()) { panic("a packet was lost") }
+  if everyone.any(input => switch.occupancy(input)?.used != 0) { panic("a place wasn't freed") }
+}
+
 fn main() {
   broadcast_a_large_packet()
   drain_deep_queues()
   feed_deep_queues_as_they_drain()
+  overload_large_buffers(:free)
+  overload_large_buffers(:fixed(400))
+  overload_large_buffers(:dynamic(1))
 }
