@@ -3,6 +3,7 @@
 // Nothing is stored for each cell. Queues are in order, so their heads say which outputs have yet
 // to take it.
 
+import hint
 import ./arbiter { Matching }
 import ./port_set { Port, PortSet, no_ports }
 import ./requests { Requests }
@@ -10,6 +11,8 @@ import ./requests { Requests }
 // The inputs whose cell goes to the last of its outputs in this matching. `requests` are as they
 // were before any of its cells crossed.
 pub fn inputs_freeing(requests: Requests, matching: Matching) -> PortSet {
+  // Inlined in a tick, this takes registers from a switch that has no buffer.
+  hint.no_inline()
   var seen = no_ports, freeing = no_ports
   for output in matching.outputs.members() {
     input = matching.source[output]
