@@ -8,7 +8,7 @@ pub module
 
 part proofs/crossbar
 
-import ./admission { Verdict }
+import ./admission { Verdict, lists_drops }
 import ./arbiter { Arbiter, Matching, newcomers_keep_countdown, turn_comes_nearer }
 import ./ledger { Ledger }
 import ./places { inputs_freeing }
@@ -133,6 +133,10 @@ pub type Switch {
   claim every input: Port, output: Port { mirrors(@requests, @queues, input, output) }
   // Packets wait in the order that they were sent.
   claim every input: Port, output: Port { is_in_order(@queued(input, output), @packets_sent) }
+  claim @packets_sent >= 0
+  claim if @buffer is none {
+    every output: Port { @dropped(output) is none }
+  }
   claim every method {
     @ports == old @ports and @cell_size == old @cell_size and @rounds == old @rounds
   }
@@ -151,6 +155,17 @@ spec fn Switch.queued(self, input: Port, output: Port) -> [Packet] {
 // How many cells of the first of those have crossed.
 spec fn Switch.crossed(self, input: Port, output: Port) -> Int {
   @requests.head(input, output).cell
+}
+
+// Why an output dropped the last packet that was sent, if it did.
+spec fn Switch.dropped(self, output: Port) -> DropReason? { @ledger.last.reason(output) }
+
+// Why an output would drop a packet of `size` bytes that an input sent to it now, if it would.
+spec fn Switch.fate(self, input: Port, output: Port, size: Size) -> DropReason? {
+  buffer = @buffer else return none
+  free = buffer.size - @ledger.occupancy[input].used
+  waiting = cells_in(@queued(input, output)) - @crossed(input, output)
+  buffer.fate(free, waiting, cells_for(size, @cell_size))
 }
 
 // The most ticks that may pass before the one in which a queue's next cell crosses.
@@ -182,7 +197,7 @@ spec fn mirrors(requests: Requests, queues: Queues, input: Port, output: Port) -
 spec fn is_in_order(packets: [Packet], packets_sent: Int) -> Bool {
   every k in 0..packets.size {
     packets[k].cells >= 1
-      and packets[k].id < packets_sent
+      and 0 <= packets[k].id < packets_sent
       and every earlier in 0..k { packets[earlier].id < packets[k].id }
   }
 }
@@ -220,7 +235,10 @@ pub inline fn Switch.send(edit self, input: Int, output: Int, bytes: [u8]) -> ig
     fails Problem {
   claim succeeds == (0 <= input < @ports and 0 <= output < @ports)
   claim if fails { identical(self, old self) }
-  claim if succeeds { @has_queued(old self, result, input, [output], bytes) }
+  claim if succeeds {
+    @has_queued(old self, result, input, o => o == output, bytes)
+  }
+
   claim @keeps_countdowns(old self)
 
   from = @input_port(input)
@@ -234,6 +252,7 @@ pub inline fn Switch.send(edit self, input: Int, output: Int, bytes: [u8]) -> ig
   packet = @next_packet(bytes.size, :unicast(bytes))
   push(edit @queues, edit @requests, from, to, packet)
   @packets_sent += 1
+  proof longer_queues_keep_countdowns(old self, self)
   @packets_sent - 1
 }
 
@@ -246,75 +265,140 @@ pub fn Switch.multicast(edit self, input: Int, outputs: [Int], bytes: [u8]) -> i
       and outputs.size > 0
       and every output in outputs { 0 <= output < @ports })
   claim if fails { identical(self, old self) }
-  claim if succeeds { @has_queued(old self, result, input, outputs, bytes) }
+  claim if succeeds {
+    @has_queued(old self, result, input, o => outputs.has(o), bytes)
+  }
+
   claim @keeps_countdowns(old self)
 
   from = @input_port(input)
   to = @output_ports(outputs)
+  proof has_one_member(to, outputs[0])
   if to.count() == 1 { @send(input, outputs[0], bytes) } else { @offer(from, to, bytes) }
 }
 
 // Queues a packet for those of `outputs` that accept it, as if it had been sent to them alone.
 fn Switch.offer(edit self, input: Port, outputs: PortSet, bytes: [u8]) -> Int {
+  proved require input < @ports and @has_outputs(outputs)
+  claim @has_queued(old self, result, input, o => outputs.has(o), bytes)
+  claim @keeps_countdowns(old self)
+
   var accepted = outputs
   if @buffer is not none {
-    cells = cells_for(bytes.size, @cell_size)
-    verdict = @judge(input, outputs, cells)
-    @ledger.record(input, outputs, cells, verdict)
+    verdict = @judge(input, outputs, bytes.size)
+    @ledger.record(input, outputs, cells_for(bytes.size, @cell_size), verdict)
     accepted = outputs.without(verdict.dropped())
   }
 
-  if accepted.count() == 1 {
-    packet = @next_packet(bytes.size, :unicast(bytes))
-    push(edit @queues, edit @requests, input, accepted.first_from(0), packet)
-  } else if not accepted.is_empty() {
-    packet = @next_packet(bytes.size, :multicast(Frozen.of(Multicast { bytes, group: accepted })))
-    for output in accepted.members() { push(edit @queues, edit @requests, input, output, packet) }
+  prove every o: Port {
+    accepted.has(o) == (outputs.has(o) and @ledger.last.reason(o) is none)
+  }
+
+  if not accepted.is_empty() {
+    first = accepted.first_from(0)
+    proof has_one_member(accepted, first)
+    if accepted.count() == 1 {
+      packet = @next_packet(bytes.size, :unicast(bytes))
+      push(edit @queues, edit @requests, input, first, packet)
+    } else {
+      packet = @next_packet(bytes.size, :multicast(Frozen.of(Multicast { bytes, group: accepted })))
+      push_to_all(edit @queues, edit @requests, input, accepted, packet)
+    }
   }
 
   @packets_sent += 1
+  proof longer_queues_keep_countdowns(old self, self)
   @packets_sent - 1
 }
 
-// Which of `outputs` would drop a packet of `cells` that was sent now.
-inline fn Switch.judge(self, input: Port, outputs: PortSet, cells: Size) -> Verdict {
+// Which of `outputs` would drop a packet of `size` bytes that was sent now.
+inline fn Switch.judge(self, input: Port, outputs: PortSet, size: Size) -> Verdict {
+  proved require input < @ports and @has_outputs(outputs)
+  claim every output: Port {
+    result.reason(output) == if outputs.has(output) { @fate(input, output, size) } else { none }
+  }
+
   buffer = @buffer else return Verdict {}
-  used = @ledger.occupancy[input].used
-  buffer.judge(used, outputs, cells, output => @cells_waiting(input, output))
+  cells = cells_for(size, @cell_size)
+  free = buffer.size - @ledger.occupancy[input].used
+  if cells > free { return Verdict { full: outputs } }
+
+  var over_limit = no_ports
+  for output in outputs.members() {
+    invariant every o: Port {
+      if _rest.left.has(o) { outputs.has(o) }
+    }
+
+    invariant every o: Port {
+      over_limit.has(o)
+        == (outputs.has(o) and not _rest.left.has(o) and @fate(input, o, size) is not none)
+    }
+
+    waiting = @cells_waiting(input, output)
+    over_limit.add_if(output, not buffer.is_within_limit(free, waiting, cells))
+  }
+
+  Verdict { over_limit }
 }
 
 // What `last_drops` would say if a packet of `size` bytes were sent now, for a source that holds
 // back instead of losing packets. It fails as the send would.
 pub fn Switch.would_drop(self, input: Int, outputs: [Int], size: Size) -> List<Drop> fails Problem {
-  @judge(@input_port(input), @output_ports(outputs), cells_for(size, @cell_size)).drops()
+  claim succeeds
+    == (0 <= input < @ports
+      and outputs.size > 0
+      and every output in outputs { 0 <= output < @ports })
+  claim if succeeds {
+    lists_drops(result, o => if outputs.has(o) { @fate(input, o, size) } else { none })
+  }
+
+  @judge(@input_port(input), @output_ports(outputs), size).drops()
 }
 
 // The outputs that dropped the last packet that was sent, in order, and why.
-pub fn Switch.last_drops(self) -> List<Drop> { @ledger.last.drops() }
+pub fn Switch.last_drops(self) -> List<Drop> {
+  claim lists_drops(result, output => @dropped(output))
 
-// A packet with the next number has joined the end of the input's queue for each of `outputs`,
-// once. No other queue has changed, and no cell has moved.
+  @ledger.last.drops()
+}
+
+spec fn Switch.has_outputs(self, outputs: PortSet) -> Bool {
+  every output: Port {
+    if outputs.has(output) { output < @ports }
+  }
+}
+
+// A packet with the next number has been judged by each output that it `is_for`, on the state
+// before. It has joined the end of the input's queue, once, for each of them that isn't reported to
+// have dropped it. No other queue has changed, and no cell has moved.
 spec fn Switch.has_queued(
   self,
   before: Switch,
   id: Int,
-  input: Int,
-  outputs: [Int],
+  input: Port,
+  is_for: fn(Port) -> Bool,
   bytes: [u8],
 ) -> Bool {
   id == before.packets_sent
     and @packets_sent == id + 1
     and @now == before.now
+    and (every o: Port {
+      @dropped(o) == if is_for(o) { before.fate(input, o, bytes.size) } else { none }
+    })
     and every i: Port, o: Port {
       was = before.queued(i, o)
       packets = @queued(i, o)
       @crossed(i, o) == before.crossed(i, o)
-        and if i == input and outputs.has(o) {
+        and if i == input and is_for(o) and @dropped(o) is none {
           packets.size == was.size + 1
             and packets[..was.size] == was
             and packets[was.size].id == id
             and packets[was.size].contents.bytes() == bytes
-            and is_group_for(packets[was.size].contents.group(), outputs)
+            and is_group_for(
+              packets[was.size].contents.group(),
+              o,
+              other => is_for(other) and @dropped(other) is none,
+            )
             and packets[was.size].cells == cells_for(bytes.size, @cell_size)
             and packets[was.size].sent_at == @now
         } else {
@@ -323,18 +407,48 @@ spec fn Switch.has_queued(
     }
 }
 
-// A packet is multicast just if it has two different outputs, and its group is then all of them.
-spec fn is_group_for(group: PortSet?, outputs: [Int]) -> Bool {
-  has_several = any output in outputs { output != outputs[0] }
+// A packet that `output` accepted is multicast just if another output did too, and its group is
+// then all that did.
+spec fn is_group_for(group: PortSet?, output: Port, accepts: fn(Port) -> Bool) -> Bool {
   if group is some(members) {
-    has_several and every output: Port { members.has(output) == outputs.has(output) }
+    members.count() > 1 and every other: Port { members.has(other) == accepts(other) }
   } else {
-    not has_several
+    every other: Port { accepts(other) == (other == output) }
   }
 }
 
 inline fn Switch.next_packet(self, size: Size, take contents: Contents) -> Packet {
   Packet { id: @packets_sent, cells: cells_for(size, @cell_size), sent_at: @now, contents }
+}
+
+inline fn push_to_all(
+  edit queues: Queues,
+  edit requests: Requests,
+  input: Port,
+  outputs: PortSet,
+  packet: Packet,
+) {
+  proved require input < queues.ports and packet.cells >= 1
+  proved require every o: Port {
+    if outputs.has(o) {
+      o < queues.ports and is_in_order(queues.packets(input, o), packet.id)
+    }
+  }
+
+  proved require every i: Port, o: Port { mirrors(requests, queues, i, o) }
+  claim has_pushed(old queues, old requests, queues, requests, input, outputs, packet)
+
+  for output in outputs.members() {
+    spec done = outputs.without(_rest.left)
+
+    invariant every o: Port {
+      if _rest.left.has(o) { outputs.has(o) }
+    }
+
+    invariant has_pushed(old queues, old requests, queues, requests, input, done, packet)
+
+    push(edit queues, edit requests, input, output, packet)
+  }
 }
 
 inline fn push(
@@ -622,6 +736,7 @@ pub fn Switch.queued_cells(self, input: Int, output: Int) -> Int fails Problem {
 
 inline fn Switch.cells_waiting(self, input: Port, output: Port) -> Int {
   proved require input < @ports and output < @ports
+  claim result == cells_in(@queued(input, output)) - @crossed(input, output)
 
   @queues.cells(input, output) - @requests.crossed(input, output)
 }
@@ -679,6 +794,11 @@ fn Switch.output_port(self, output: Int) -> Port {
 }
 
 inline fn Switch.output_ports(self, outputs: [Int]) -> PortSet {
+  claim succeeds == (outputs.size > 0 and every output in outputs { 0 <= output < @ports })
+  claim if succeeds {
+    every output: Port { result.has(output) == outputs.has(output) }
+  }
+
   var ports = no_ports
   for at, output in outputs {
     invariant every k in 0..at { 0 <= outputs[k] < @ports }
@@ -687,6 +807,7 @@ inline fn Switch.output_ports(self, outputs: [Int]) -> PortSet {
     ports.add(@output_port(output))
   }
 
+  prove if outputs.size > 0 { ports.has(outputs[0]) }
   if ports.is_empty() { fail Problem.no_outputs }
   ports
 }

@@ -28,6 +28,14 @@ pub fn Ledger.new(inputs: Size) -> Ledger {
 
 // Records a packet that was sent to `outputs`. It takes its places if any of them accepted it.
 pub fn Ledger.record(edit self, input: Port, outputs: PortSet, cells: Size, verdict: Verdict) {
+  spec is_stored = not outputs.without(verdict.dropped()).is_empty()
+
+  claim @last == verdict
+  claim every i: Port {
+    @occupancy[i].used
+      == (old @occupancy)[i].used + if i == input and is_stored { cells } else { 0 }
+  }
+
   @last = verdict
   for output in outputs.members() {
     @counts[input][output].add_copy(output, cells, verdict)
@@ -54,10 +62,33 @@ inline fn Tally.add_copy(edit self, cells: Size) {
 
 // Frees one place at each of `inputs`.
 pub fn Ledger.release(edit self, inputs: PortSet) {
-  for input in inputs.members() { @occupancy[input].used -= 1 }
+  claim terminates
+  claim @last == old @last
+  claim every i: Port {
+    @occupancy[i].used == (old @occupancy)[i].used - Int(inputs.has(i))
+  }
+
+  for input in inputs.members() {
+    decreases _rest.left.bits()
+
+    invariant every i: Port {
+      if _rest.left.has(i) { inputs.has(i) }
+    }
+
+    invariant every i: Port {
+      @occupancy[i].used == (old @occupancy)[i].used - Int(inputs.has(i) and not _rest.left.has(i))
+    }
+
+    @occupancy[input].used -= 1
+  }
 }
 
 pub fn Ledger.reset_counts(edit self) {
+  claim @last == old @last
+  claim every i: Port {
+    @occupancy[i].used == (old @occupancy)[i].used and @occupancy[i].peak == @occupancy[i].used
+  }
+
   for edit row in @counts { row = [Counts {}; max_ports] }
   @total = Counts {}
   for edit occupancy in @occupancy { occupancy.peak = occupancy.used }

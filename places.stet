@@ -15,6 +15,8 @@ pub fn inputs_freeing(requests: Requests, matching: Matching) -> PortSet {
   hint.no_inline()
   var seen = no_ports, freeing = no_ports
   for output in matching.outputs.members() {
+    decreases _rest.left.bits()
+
     input = matching.source[output]
     if seen.has(input) { continue }
     seen.add(input)
@@ -29,6 +31,8 @@ fn is_needed_later(requests: Requests, matching: Matching, input: Port, output: 
   if not requests.multicast[input].has(output) { return false }
   heads = requests.heads[input]
   for other in heads[output].group.members() {
+    decreases _rest.left.bits()
+
     if not requests.inputs_for[other].has(input) { continue }
     is_served = matching.outputs.has(other) and matching.source[other] == input
     if not is_served and not heads[output].is_older(heads[other]) { return true }

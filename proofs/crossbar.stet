@@ -1,5 +1,24 @@
-// What the two halves of a tick do, from which the claims of `tick` follow.
+// What a send and the two halves of a tick do, from which the switch's claims follow.
 part of crossbar
+
+// The packet has joined the end of the input's queue for each of `done`, and nothing else has
+// moved.
+spec fn has_pushed(
+  old_queues: Queues,
+  old_requests: Requests,
+  queues: Queues,
+  requests: Requests,
+  input: Port,
+  done: PortSet,
+  packet: Packet,
+) -> Bool {
+  queues.ports == old_queues.ports and every i: Port, o: Port {
+    was = old_queues.packets(i, o)
+    queues.packets(i, o) == (if i == input and done.has(o) { was + [packet] } else { was })
+      and requests.head(i, o).cell == old_requests.head(i, o).cell
+      and mirrors(requests, queues, i, o)
+  }
+}
 
 // A cell has crossed to each of `done`, and `finished` has those at which it was a packet's last.
 spec fn has_crossed(
@@ -240,5 +259,6 @@ proof fn longer_queues_keep_countdowns(before: Switch, after: Switch) {
 
 proof fn has_one_member(set: PortSet, member: Port) {
   require set.has(member)
+  claim set.count() >= 1 by bits
   claim (set.count() == 1) == every port: Port { set.has(port) == (port == member) } by bits
 }
