@@ -6,12 +6,12 @@
 
 pub module
 
-part proofs/crossbar
+part proofs/crossbar, proofs/places
 
 import ./admission { Verdict, lists_drops }
 import ./arbiter { Arbiter, Matching, newcomers_keep_countdown, turn_comes_nearer }
 import ./ledger { Ledger }
-import ./places { inputs_freeing }
+import ./places { has_yet_to_take, inputs_freeing, is_needed_later, tells_if_freed }
 import ./port_set { Port, PortSet, max_ports, no_ports }
 import ./queue { Contents, Multicast, Packet, Queues, cells_for, cells_in }
 import ./requests { Head, Requests }
@@ -134,6 +134,13 @@ pub type Switch {
   // Packets wait in the order that they were sent.
   claim every input: Port, output: Port { is_in_order(@queued(input, output), @packets_sent) }
   claim @packets_sent >= 0
+  // An input's places in use are the cells that it still has to send, and fit in its buffer.
+  claim if @buffer is some(buffer) {
+    every input: Port {
+      @ledger.occupancy[input].used == @cells_to_send(input) <= buffer.size
+        and all_copies_agree(@queues, input)
+    }
+  }
   claim if @buffer is none {
     every output: Port { @dropped(output) is none }
   }
@@ -157,13 +164,51 @@ spec fn Switch.crossed(self, input: Port, output: Port) -> Int {
   @requests.head(input, output).cell
 }
 
+// How many different cells an input has yet to send to one output or more.
+spec fn Switch.cells_to_send(self, input: Port) -> Int {
+  cells_held(@queues, @requests, input, @packets_sent)
+}
+
+spec fn cells_held(queues: Queues, requests: Requests, input: Port, packets_sent: Int) -> Int {
+  opaque
+
+  range_list(0, packets_sent).sum(id => cells_held_of(queues, requests, input, id))
+}
+
+// No packet has more, since that's the largest Size.
+const most_cells = 1 << 56
+
+spec fn cells_held_of(queues: Queues, requests: Requests, input: Port, id: Int) -> Int {
+  opaque
+
+  range_list(0, most_cells).count(cell => holds(queues, requests, input, id, cell))
+}
+
+spec fn holds(queues: Queues, requests: Requests, input: Port, id: Int, cell: Int) -> Bool {
+  opaque
+
+  any output: Port {
+    owes(queues.packets(input, output), requests.head(input, output).cell, id, cell)
+  }
+}
+
+// A queue has this cell of the packet numbered `id`, when `crossed` of its first packet's have
+// gone.
+spec fn owes(packets: [Packet], crossed: Int, id: Int, cell: Int) -> Bool {
+  opaque
+
+  any k in 0..packets.size {
+    packets[k].id == id and (if k == 0 { crossed } else { 0 }) <= cell < packets[k].cells
+  }
+}
+
 // Why an output dropped the last packet that was sent, if it did.
 spec fn Switch.dropped(self, output: Port) -> DropReason? { @ledger.last.reason(output) }
 
 // Why an output would drop a packet of `size` bytes that an input sent to it now, if it would.
 spec fn Switch.fate(self, input: Port, output: Port, size: Size) -> DropReason? {
   buffer = @buffer else return none
-  free = buffer.size - @ledger.occupancy[input].used
+  free = buffer.size - @cells_to_send(input)
   waiting = cells_in(@queued(input, output)) - @crossed(input, output)
   buffer.fate(free, waiting, cells_for(size, @cell_size))
 }
@@ -283,32 +328,37 @@ fn Switch.offer(edit self, input: Port, outputs: PortSet, bytes: [u8]) -> Int {
   claim @has_queued(old self, result, input, o => outputs.has(o), bytes)
   claim @keeps_countdowns(old self)
 
-  var accepted = outputs
+  verdict = @judge(input, outputs, bytes.size)
+  accepted = outputs.without(verdict.dropped())
+  if accepted.is_empty() {
+    proof drop_takes_no_places(self)
+  } else {
+    packet = @next_packet(bytes.size, contents_for(accepted, bytes))
+    spec sent = packet
+    push_to_all(edit @queues, edit @requests, input, accepted, packet)
+    proof send_takes_places(old self, @queues, @requests, input, accepted, sent)
+  }
+
   if @buffer is not none {
-    verdict = @judge(input, outputs, bytes.size)
     @ledger.record(input, outputs, cells_for(bytes.size, @cell_size), verdict)
-    accepted = outputs.without(verdict.dropped())
-  }
-
-  prove every o: Port {
-    accepted.has(o) == (outputs.has(o) and @ledger.last.reason(o) is none)
-  }
-
-  if not accepted.is_empty() {
-    first = accepted.first_from(0)
-    proof has_one_member(accepted, first)
-    if accepted.count() == 1 {
-      packet = @next_packet(bytes.size, :unicast(bytes))
-      push(edit @queues, edit @requests, input, first, packet)
-    } else {
-      packet = @next_packet(bytes.size, :multicast(Frozen.of(Multicast { bytes, group: accepted })))
-      push_to_all(edit @queues, edit @requests, input, accepted, packet)
-    }
   }
 
   @packets_sent += 1
+  prove every o: Port { accepted.has(o) == (outputs.has(o) and @dropped(o) is none) }
   proof longer_queues_keep_countdowns(old self, self)
   @packets_sent - 1
+}
+
+inline fn contents_for(outputs: PortSet, bytes: [u8]) -> Contents {
+  proved require not outputs.is_empty()
+  claim result.bytes() == bytes
+  claim every o: Port {
+    if outputs.has(o) { is_group_for(result.group(), o, other => outputs.has(other)) }
+  }
+
+  proof has_one_member(outputs, outputs.first_from(0))
+  if outputs.count() == 1 { return :unicast(bytes) }
+  :multicast(Frozen.of(Multicast { bytes, group: outputs }))
 }
 
 // Which of `outputs` would drop a packet of `size` bytes that was sent now.
@@ -426,9 +476,9 @@ inline fn push_to_all(
   edit requests: Requests,
   input: Port,
   outputs: PortSet,
-  packet: Packet,
+  take packet: Packet,
 ) {
-  proved require input < queues.ports and packet.cells >= 1
+  proved require input < queues.ports and packet.cells >= 1 and not outputs.is_empty()
   proved require every o: Port {
     if outputs.has(o) {
       o < queues.ports and is_in_order(queues.packets(input, o), packet.id)
@@ -437,6 +487,13 @@ inline fn push_to_all(
 
   proved require every i: Port, o: Port { mirrors(requests, queues, i, o) }
   claim has_pushed(old queues, old requests, queues, requests, input, outputs, packet)
+
+  // The only output can have the packet itself, where the loop would copy a unicast one's bytes.
+  if outputs.count() == 1 {
+    proof has_one_member(outputs, outputs.first_from(0))
+    push(edit queues, edit requests, input, outputs.first_from(0), packet)
+    return
+  }
 
   for output in outputs.members() {
     spec done = outputs.without(_rest.left)
@@ -554,6 +611,16 @@ pub fn Switch.tick(edit self) -> ignorable Tick {
         and has_moved(before, @queues, @requests, tick, input, output)
     } by {
       moves_one_queue(before, advanced, @queues, @requests, tick, matching, finished, input, output)
+    }
+
+    if @buffer is not none {
+      prove every input: Port {
+        @ledger.occupancy[input].used == cells_held(@queues, @requests, input, @packets_sent)
+          and all_copies_agree(@queues, input)
+      } by {
+        is_freed = @ledger.occupancy[input].used < before.ledger.occupancy[input].used
+        tick_frees_places(before, @queues, @requests, tick, matching, is_freed, input)
+      }
     }
 
     crosses_next_cells(before, tick, matching)
@@ -743,6 +810,11 @@ inline fn Switch.cells_waiting(self, input: Port, output: Port) -> Int {
 
 // An input's places in use, and their peak. This and the two below are none without a buffer.
 pub fn Switch.occupancy(self, input: Int) -> Occupancy? fails Problem {
+  claim succeeds == (0 <= input < @ports)
+  claim if succeeds {
+    result?.used == if @buffer is none { none } else { @cells_to_send(input) }
+  }
+
   from = @input_port(input)
   if @buffer is none { none } else { @ledger.occupancy[from] }
 }
