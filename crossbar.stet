@@ -524,6 +524,7 @@ inline fn push(
   claim queues.differs_only_at(old queues, input, output)
   claim requests.differs_only_at(old requests, input, output)
 
+  // Every packet has a cell, so a queue with no cells has no packets.
   prove cells_in(queues.packets(input, output)) >= queues.packets(input, output).size
   if queues.cells(input, output) == 0 {
     requests.raise(input, output, packet.id, packet.cells, packet.contents.group())
@@ -601,7 +602,6 @@ pub fn Switch.tick(edit self) -> ignorable Tick {
   var crossings = List<Crossing>()
   finished = cross(edit @requests, matching, edit crossings)
   spec advanced = @requests
-  proof finished_are_queued(before, advanced, matching, finished)
   deliveries = deliver_all(edit @queues, edit @requests, edit @waits, matching, finished, @now)
   tick = Tick { crossings, deliveries, rounds: matching.rounds }
   proof {

@@ -127,17 +127,6 @@ spec fn is_requested(matching: Matching, requests: Requests) -> Bool {
   }
 }
 
-proof fn finished_are_queued(
-  before: Switch,
-  advanced: Requests,
-  matching: Matching,
-  finished: PortSet,
-) {
-  require is_requested(matching, before.requests)
-  require has_crossed(before.requests, advanced, matching, matching.outputs, finished)
-  claim can_deliver(before.queues, matching, finished)
-}
-
 // `advanced` is the requests between the tick's halves, and `queues` and `requests` are at its end.
 proof fn moves_one_queue(
   before: Switch,

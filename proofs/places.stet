@@ -25,48 +25,14 @@ spec fn all_copies_agree(queues: Queues, input: Port) -> Bool {
   }
 }
 
-// The two lemmas on counting, which know nothing of queues.
-
 proof fn counts_first(count: Int, limit: Int, f: fn(Int) -> Bool) {
   require 0 <= count <= limit, every n in 0..limit { f(n) == (n < count) }
   claim range_list(0, limit).count(f) == count
 
-  range_list_join(0, count, limit)
   count_join(range_list(0, count), range_list(count, limit), f)
 }
 
-proof fn holds_as_many(
-  queues: Queues,
-  requests: Requests,
-  new_queues: Queues,
-  new_requests: Requests,
-  input: Port,
-  id: Int,
-) {
-  require every cell in 0..most_cells {
-    holds(new_queues, new_requests, input, id, cell) == holds(queues, requests, input, id, cell)
-  }
-
-  claim cells_held_of(new_queues, new_requests, input, id)
-    == cells_held_of(queues, requests, input, id)
-
-  count_same(
-    range_list(0, most_cells),
-    cell => holds(new_queues, new_requests, input, id, cell),
-    cell => holds(queues, requests, input, id, cell),
-  )
-}
-
 // Sending.
-
-proof fn push_owes(packets: [Packet], crossed: Int, packet: Packet, id: Int, cell: Int) {
-  require if packets.size == 0 { crossed == 0 }
-  claim owes(packets + [packet], crossed, id, cell)
-    == (owes(packets, crossed, id, cell) or (id == packet.id and 0 <= cell < packet.cells))
-
-  prove (packets + [packet])[packets.size] == packet
-  prove every k in 0..packets.size { (packets + [packet])[k] == packets[k] }
-}
 
 proof fn push_keeps_agreeing(
   packets: [Packet],
@@ -139,8 +105,6 @@ proof fn send_takes_places_at(
     } by {
       send_holds(before, queues, requests, from, accepted, packet, input, id, cell)
     }
-
-    holds_as_many(before.queues, before.requests, queues, requests, input, id)
   }
 
   added = if input == from and not accepted.is_empty() { packet.cells } else { 0 }
@@ -226,11 +190,6 @@ proof fn send_holds(
       } else {
         owes(before.queued(input, o), before.crossed(input, o), id, cell)
       }
-  } by {
-    prove mirrors(before.requests, before.queues, input, o)
-    prove is_in_order(before.queued(input, o), packet.id)
-    prove not owes(before.queued(input, o), before.crossed(input, o), packet.id, cell)
-    push_owes(before.queued(input, o), before.crossed(input, o), packet, id, cell)
   }
 }
 
@@ -246,8 +205,6 @@ proof fn crossing_owes(packets: [Packet], crossed: Int, packets_sent: Int, id: I
   } else {
     owes(packets, crossed + 1, id, cell)
   }) == (owes(packets, crossed, id, cell) and not (id == packets[0].id and cell == crossed))
-
-  prove every k in 1..packets.size { packets[1..][k - 1] == packets[k] }
 }
 
 proof fn pop_keeps_agreeing(
@@ -265,8 +222,6 @@ proof fn pop_keeps_agreeing(
     if pops_other { others[1..] } else { others },
     other,
   )
-
-  prove every k in 1..others.size { others[1..][k - 1] == others[k] }
 }
 
 // Another queue owes the cell that's next in this one just if the packet is for its output too, and
@@ -279,8 +234,6 @@ proof fn heads_tell(before: Switch, input: Port, output: Port, other: Port) {
   claim owes(before.queued(input, other), before.crossed(input, other), head.packet, head.cell)
     == has_yet_to_take(before.requests, input, output, other)
 
-  prove mirrors(before.requests, before.queues, input, output)
-  prove mirrors(before.requests, before.queues, input, other)
   prove is_in_order(before.queued(input, other), before.packets_sent)
   prove copies_agree(before.queued(input, output), before.queued(input, other), other)
 }
@@ -319,7 +272,6 @@ proof fn tick_owes(
       and not (matching.pairs_up(input, output) and id == head.packet and cell == head.cell))
 
   prove mirrors(before.requests, before.queues, input, output)
-  prove has_moved(before, queues, requests, tick, input, output)
   if matching.pairs_up(input, output) {
     crossing_owes(before.queued(input, output), head.cell, before.packets_sent, id, cell)
   }
@@ -353,7 +305,6 @@ proof fn tick_holds(
       == holds(before.queues, before.requests, input, id, cell)
   }
 
-  prove mirrors(before.requests, before.queues, input, output)
   prove owes(before.queued(input, output), head.cell, head.packet, head.cell)
   prove every o: Port {
     owes(queues.packets(input, o), requests.head(input, o).cell, id, cell)
@@ -390,7 +341,6 @@ proof fn paired_input_holds(
   head = before.requests.head(input, output)
   prove mirrors(before.requests, before.queues, input, output)
   prove is_in_order(before.queued(input, output), before.packets_sent)
-  prove 0 <= head.packet < before.packets_sent and 0 <= head.cell < most_cells
   prove every id in 0..before.packets_sent {
     id == head.packet
       or cells_held_of(queues, requests, input, id)
@@ -403,8 +353,6 @@ proof fn paired_input_holds(
       } by {
         tick_holds(before, queues, requests, tick, matching, input, output, id, cell)
       }
-
-      holds_as_many(before.queues, before.requests, queues, requests, input, id)
     }
   }
 
@@ -424,9 +372,6 @@ proof fn paired_input_holds(
     cell => holds(before.queues, before.requests, input, head.packet, cell),
   )
 
-  prove cells_held_of(queues, requests, input, head.packet)
-    == cells_held_of(before.queues, before.requests, input, head.packet)
-      - Int(not is_needed_later(before.requests, matching, input, output))
   sum_differs_at(
     range_list(0, before.packets_sent),
     head.packet,
@@ -458,19 +403,9 @@ proof fn idle_input_holds(
       prove every o: Port {
         owes(queues.packets(input, o), requests.head(input, o).cell, id, cell)
           == owes(before.queued(input, o), before.crossed(input, o), id, cell)
-      } by {
-        tick_owes(before, queues, requests, tick, matching, input, o, id, cell)
       }
     }
-
-    holds_as_many(before.queues, before.requests, queues, requests, input, id)
   }
-
-  sum_same(
-    range_list(0, before.packets_sent),
-    id => cells_held_of(queues, requests, input, id),
-    id => cells_held_of(before.queues, before.requests, input, id),
-  )
 }
 
 proof fn tick_frees_places(
@@ -499,8 +434,6 @@ proof fn tick_frees_places(
     a == b or copies_agree(queues.packets(input, a), queues.packets(input, b), b)
   } by {
     if a != b {
-      prove has_moved(before, queues, requests, tick, input, a)
-        and has_moved(before, queues, requests, tick, input, b)
       pop_keeps_agreeing(
         before.queued(input, a),
         before.queued(input, b),
