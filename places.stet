@@ -3,19 +3,18 @@
 // Nothing is stored for each cell. Queues are in order, so their heads say which outputs have yet
 // to take it.
 
-import hint
 import ./arbiter { Matching }
 import ./port_set { Port, PortSet, no_ports }
 import ./requests { Requests }
 
 // The inputs whose cell goes to the last of its outputs in this matching. `requests` are as they
 // were before any of its cells crossed.
-pub fn inputs_freeing(requests: Requests, matching: Matching) -> PortSet {
+//
+// Being `simd` keeps it out of line. Inlined in a tick, it slows a switch with no buffer by 1%.
+pub simd fn inputs_freeing(requests: Requests, matching: Matching) -> PortSet {
   claim terminates
   claim every input: Port { tells_if_freed(requests, matching, input, result.has(input)) }
 
-  // Inlined in a tick, this takes registers from a switch that has no buffer.
-  hint.no_inline()
   var seen = no_ports, freeing = no_ports
   for output in matching.outputs.members() {
     decreases _rest.left.bits()
