@@ -1,5 +1,5 @@
 # crossbar
-A simulated crossbar switch of up to 64 ports, as a Stet package. Each input keeps a queue for every output, so a crowded output doesn't block traffic for the others. Packets are cut into equal cells and reassembled at the output. Every tick pairs inputs with outputs by rounds of request, grant and accept, with rotating priorities. For packets with one output, that's McKeown's iSLIP. The same calls always give the same run.
+A simulated crossbar switch of up to 64 ports, as a Stet package. Each input keeps a queue for every output, so a crowded output doesn't block traffic for the others. Packets are cut into equal cells and reassembled at the output. Every tick pairs inputs with outputs by rounds of request, grant and accept, with rotating priorities. For packets with one output, that's McKeown's iSLIP. An input can have a finite buffer, which drops what it has no room for. The same calls always give the same run.
 
 ## Using it
 In your project, run `stet add PATH/TO/THIS/FOLDER net/crossbar`, and then:
@@ -24,25 +24,68 @@ fn main() {
 
 | Call | What it does |
 |-|-|
-| `Switch.new(ports, cell_size, rounds)` | Makes a switch with 1 to 64 inputs, and as many outputs, numbered from 0. Cells are 64 bytes by default. `rounds` is `:to_completion`, the default, or `:at_most(n)`. |
+| `Switch.new(ports, cell_size, rounds, buffer)` | Makes a switch with 1 to 64 inputs, and as many outputs, numbered from 0. Cells are 64 bytes by default. `rounds` is `:to_completion`, the default, or `:at_most(n)`. Without a `buffer`, queues have no limit. |
 | `send(input, output, bytes)` | Queues a packet, and returns its number. |
 | `multicast(input, outputs, bytes)` | The same, for several outputs. Each gets one copy, even if it's listed twice. |
 | `tick()` | Runs one tick. Returns the cells that crossed (`crossings`), the packets that arrived (`deliveries`) and how many `rounds` it took. |
-| `queued_cells(input, output)` | Counts the cells in one queue. Queues have no limit, so to model a finite buffer, look at this before you send. |
-| `is_empty()`, `now` | Whether everything has arrived, and the ticks so far. |
+| `queued_cells(input, output)` | Counts the cells in one queue, multicast ones included. |
+| `is_empty()`, `now` | Whether everything that was accepted has arrived, and the ticks so far. |
 | `waits` | Has `count`, `mean()`, `longest()`, `percentile(99.9)` and `histogram()` for the deliveries so far. They aren't estimates. For one output or flow, `record` its waits in a `Waits.new()` of your own. |
 | `reset_waits()` | Forgets the waits so far, as after a warm-up. |
 
-A call that names a port that the switch lacks, or no outputs, fails and changes nothing. A size, limit or percentage outside its type's range is a panic, so check one from outside first, as with `PortCount.of(n)`. It's also a panic to `record` a negative wait.
+A call that names a port that the switch lacks, or no outputs, fails and changes nothing. A size, limit, factor or percentage outside its type's range is a panic, so check one from outside first, as with `PortCount.of(n)`. It's also a panic to `record` a negative wait.
 
 - **Cells.** A last cell that isn't full takes a whole tick, and so does an empty packet. Cells are slices of their packet, and cross in order, so the bytes are put together where they are and handed over with the last cell.
 - **Waits.** A delivery's `wait` is the ticks since it was sent in which none of its cells crossed to that output. A packet alone in the switch waits 0, and any packet takes `wait + cells` ticks in all.
 - **Multicast.** The cell that an input offers goes to all the outputs that grant it and need that cell next. The others get it in later installments, so a quiet output can run ahead of a crowded one. NOTES.md says how an input chooses. Each extra installment costs the input a tick, so an input near full load can fall behind. For example, on 8 ports, with half of an input's one-cell packets for every output and a rival cell in 5% of ticks, the mean wait is under 1 at 90% load, but keeps growing at 95%.
 
-demo/main.stet has three experiments to start from. Build it with `stet build demo/main.stet -o tmp/demo`, and run `tmp/demo`. The benchmarks in bench/ are built the same way.
+## Finite buffers
+```stet
+import net/crossbar { Buffer, Switch }
+
+fn main() {
+  var switch = Switch.new(16, buffer: Buffer { size: 8, sharing: :dynamic(0.5) })
+  for _ in 0..4 {
+    packet = switch.send(0, 2, "ping")
+    for drop in switch.last_drops() {
+      Console.print("output {drop.output} dropped packet {packet}: {drop.reason}")
+    }
+  }
+
+  if switch.total_counts() is some(counts) {
+    lost = counts.full.cells + counts.over_limit.cells
+    Console.print("lost {lost} of {counts.offered.cells} cells")
+  }
+}
+```
+
+Each input has `size` places, at least 1, which its queues share. A cell takes one place however many outputs it's for, until the tick in which the last of them takes it.
+
+A packet is judged when it's sent, by all of its outputs on the state before the send. If it has more cells than its input has free places, they all drop it as `:full`. Otherwise each accepts it whole, or drops it as `:over_limit`:
+
+| `sharing` | An output accepts the packet |
+|-|-|
+| `:free` | Always. |
+| `:fixed(cap)` | If its queue, with the packet, would hold at most `cap` cells. The cap is at least 1. |
+| `:dynamic(factor)` | If its queue, without the packet, holds fewer cells than `factor` times the input's free places. The factor is a power of two from `1.0 / 64.0` to `64.0`, and nothing is rounded. `:dynamic(1.0)` is the default. |
+
+From then on it's as if the packet had been sent to the accepting outputs alone. A drop isn't a failure, and the packet still gets its number. A dropped copy never crosses, and has no wait.
+
+| Call | What it does |
+|-|-|
+| `last_drops()` | Lists each `output` that dropped the last packet sent, in order, with its `reason`. |
+| `would_drop(input, outputs, size)` | Gives the same list for a packet of `size` bytes, without sending it. It fails as the send would. |
+| `occupancy(input)` | Has the places in use (`used`), and the most that have been (`peak`). |
+| `counts(input, output)`, `total_counts()` | Have what was `offered`, and what was dropped as `full` and as `over_limit`, each in `copies` and in `cells`. A copy is one packet for one of its distinct outputs. |
+| `reset_counts()` | Clears the counts, and sets each peak to the places in use, as after a warm-up. This and `reset_waits()` don't affect each other. |
+
+Without a buffer, nothing is dropped, and `occupancy`, `counts` and `total_counts` are none.
+
+## Experiments
+demo/main.stet has four experiments to start from, and the last compares the sharing rules beside a crowded output. Build it with `stet build demo/main.stet -o tmp/demo`, and run `tmp/demo`. The benchmarks in bench/ are built the same way.
 
 ## Speed
-bench/sweep.stet makes seven runs of 200,000 ticks on 64 ports, with packets of mixed sizes, at loads of 50% to 95%. On one core of a 2 GHz server it takes about 2.7 s, or 2 microseconds a tick, and about a third of that is the caller making traffic and reading bytes. Without AVX-512 it takes about 15% longer. It peaks at 15 MB, of which 13 MB is the bytes queued for an overloaded output. bench/main.stet times other kinds of traffic.
+bench/sweep.stet makes seven runs of 200,000 ticks on 64 ports, with packets of mixed sizes, at loads of 50% to 95%. On one core of a 2 GHz server it takes about 2.7 s, or 2 microseconds a tick, and about a third of that is the caller making traffic and reading bytes. Without AVX-512 it takes about 15% longer. It peaks at 15 MB, of which 13 MB is the bytes queued for an overloaded output. bench/main.stet times other kinds of traffic. With a buffer, its heavy runs take 30% to 45% longer.
 
 `percentile` and `histogram` go through every length of wait, so they get slower as an overloaded output's waits grow. Call them now and then, and not in every tick. The other figures are cheap at any time.
 
@@ -52,13 +95,15 @@ These hold for every switch and any series of calls, of the code that really run
 - **One cell a port.** In a tick, each output takes at most one cell, and all the outputs that take from one input take the same cell of the same packet.
 - **No needless idling.** When rounds run to completion, no idle input holds a cell for an idle output. With any limit on rounds, a tick moves a cell if the switch holds one.
 - **Order.** Packets from one input to one output arrive in the order that they were sent, whether they're for one output or for several.
-- **Nothing is lost, repeated or changed.** A packet with at least one output is always accepted if its ports exist. It joins the end of the queue for each of its outputs, once, and no other queue. A tick moves just the cells that it reports, each the next of its queue's first packet. A packet is delivered just when its last cell crosses, with the bytes that were sent. A call that's refused changes nothing.
+- **Nothing is lost, repeated or changed.** A packet with at least one output always gets a number if its ports exist. Each of its outputs is either listed in `last_drops`, or has it join the end of its queue, once. It joins no other queue. A tick moves just the cells that it reports, each the next of its queue's first packet. A packet is delivered just when its last cell crosses, with the bytes that were sent. A call that's refused changes nothing.
+- **Drops.** An output drops a packet just when the rules above say, for the reason that they give, and never without a buffer. `would_drop` lists just the drops that sending would, and fails on just the same calls.
+- **Places.** An input's places in use are exactly the different cells that it still has to send, and never more than its buffer's size.
 - **No queue waits forever.** Whatever else is sent, a queue's next cell crosses within 1,048,576 ticks, which is 4 × 64³. That bound is loose, and only rules out starving.
 - **A delivery's times.** Its `sent_at` is the switch's `now` when it was sent, and `wait + cells` is the ticks since. `cells` is the fewest that hold it, and at least one (queue.stet).
-- **The counts.** `queued_cells` and `is_empty` agree with what the queues hold, and so do the requests that the arbiter sees.
+- **The queues' lengths.** `queued_cells` and `is_empty` agree with what the queues hold, and so do the requests that the arbiter sees.
 - **The rounds end.** A tick always ends, and the arbiter never panics (arbiter.stet). The `rounds` that a tick reports is within its limit. That the pairing really stops at the limit, and no sooner, is only tested.
 - **The rotating pick.** In every round, however busy, each output grants the nearest requester at or after its priority, and each input accepts the nearest grant. The one exception is giving way (arbiter.stet).
-- **Giving way.** A cell gives up its turn only if it's multicast, and only to an older cell that's either multicast or bound for one of the outputs that its own packet was sent to. It always gives way to the oldest such cell that's granted in that round, except in a first round once its input has counted three times (arbiter.stet). That the count is kept exactly as NOTES.md says is only tested.
+- **Giving way.** A cell gives up its turn only if it's multicast, and only to an older cell that's either multicast or bound for one of the outputs that accepted its own packet. It always gives way to the oldest such cell that's granted in that round, except in a first round once its input has counted three times (arbiter.stet). That the count is kept exactly as NOTES.md says is only tested.
 
 Outside the arbiter, the proofs are about calls that return, and don't rule out a panic. Indexes and sums that aren't proved safe are checked at run time. So are a wait's not being negative, and a spilled packet's header being in one chunk. The proofs take the compiler and the claims of Stet's standard library on trust.
 
@@ -66,7 +111,8 @@ Outside the arbiter, the proofs are about calls that return, and don't rule out 
 - That a tick makes exactly the pairs that iSLIP and the rules in NOTES.md would, and that `rounds` is exactly how many that took.
 - That queues are served far sooner than the proved bound, and that a split multicast stream comes together again, alone or mixed with unicast packets at up to 80% load.
 - The statistics: that `waits` records each delivery's wait, and its count, mean, longest, percentiles and histogram.
-- That `queued_cells`, `is_empty`, `mean` and `longest` stay cheap in a long run.
+- A buffer's counts and peaks, and what clearing them does. Also that a factor is refused unless it's one of the thirteen, and that a buffer that drops nothing gives the same run as none.
+- That `queued_cells`, `is_empty`, `mean`, `longest`, `would_drop` and a buffer's figures stay cheap in a long run.
 - That ordinary use doesn't panic, that a refusal names the right problem, and that slots are used again.
 
-The tests in tests/ run generated and heavy traffic, and check each tick against the rules and against a plain switch that uses no masks. test/full_size.stet runs large packets and deep queues through 64 ports, and feeds them as they drain.
+The tests in tests/ run generated and heavy traffic, and check each tick against the rules and against a plain switch that uses no masks. test/full_size.stet runs large packets and deep queues through 64 ports, feeds them as they drain, and overloads large buffers.
