@@ -1,7 +1,7 @@
 # Notes
 
 ## Open questions about the spec
-None.
+- Should a buffer be able to shrink below the places that an input is using? The ticket allows "any size" and doesn't cover this case. Keeping the cells would break rule 8, and throwing some away would break rule 4. So that change fails, and the caller can try again once the input has drained.
 
 ## Rules that must always hold
 1. In a tick, each output takes at most one cell, and each input offers at most one.
@@ -13,6 +13,8 @@ None.
 7. A cell gives up its turn only if it's multicast, and only to an older cell that's either multicast or bound for one of its own packet's outputs.
 8. An input's places in use are exactly the cells that it still has to send, each counted once, and never exceed its buffer.
 9. Asking beforehand gives the answer that sending would.
+10. After a change of buffer succeeds, sending and asking beforehand both go by the new buffer.
+11. A change of buffer that fails, or a change to the buffer that the switch already has, makes no difference to the run.
 
 ## Other rules
 - One cell may go to several outputs in the same tick.
@@ -25,3 +27,5 @@ None.
 - An input that has accepted a multicast cell goes on requesting, in that tick's later rounds, the free outputs that need the same cell next.
 - The drops that a caller can read are those of the last packet that got a number. A tick, a question, a call that fails and clearing the counts all leave them as they are.
 - A switch without a buffer has no places or counts to give, and answers none, not 0. Clearing its counts does nothing.
+- A change of buffer fails just if the switch has no buffer, or an input is using more places than the new size. That failure names the input that's using the most, or the lowest-numbered of those that tie, and how many it's using.
+- A switch's buffer can be changed, but not taken away.
