@@ -69,6 +69,19 @@ Problem is Shown {
   }
 }
 
+// Why a buffer can't be changed. With `:too_small`, `input` is the one with the most places in use,
+// so `used` is the smallest size that would do.
+pub type BufferProblem = no_buffer | too_small(input: Int, used: Int)
+
+BufferProblem is Shown {
+  fn text(self) -> Text {
+    match self {
+      :no_buffer => "a switch that was made without a buffer can't be given one"
+      :too_small(input, used) => "the new buffer can't hold the {used} cells at input {input}"
+    }
+  }
+}
+
 // One cell, taken by one output. A cell that several outputs take has a Crossing for each.
 pub data Crossing {
   input: Int,
@@ -147,10 +160,10 @@ pub type Switch {
   claim every method {
     @ports == old @ports and @cell_size == old @cell_size and @rounds == old @rounds
   }
-  claim every method { identical(@buffer, old @buffer) }
-  // Only the first three add, move or drop a packet, or set the clock. The last changes just
-  // figures, as its own claim says.
-  claim every pub method except [send, multicast, tick, reset_counts] {
+  claim every method except [change_buffer] { identical(@buffer, old @buffer) }
+  // Only the first three add, move or drop a packet, or set the clock. The last two change just
+  // figures or the buffer, as their own claims say.
+  claim every pub method except [send, multicast, tick, reset_counts, change_buffer] {
     identical(self, Switch { ..old self, waits: @waits })
   }
 
@@ -853,6 +866,16 @@ pub fn Switch.reset_counts(edit self) {
   claim identical(self, Switch { ..old self, ledger: @ledger })
 
   @ledger.reset_counts()
+}
+
+// Gives every input a new buffer, which judges the packets that are sent from now on. What's queued
+// stays, even over a new cap or threshold, so it has to fit in the new size.
+pub fn Switch.change_buffer(edit self, buffer: Buffer) fails BufferProblem {
+  if @buffer is none { fail :no_buffer }
+  input = @ledger.fullest_input()
+  used = @ledger.occupancy[input].used
+  if used > buffer.size { fail :too_small(input, used) }
+  @buffer = buffer
 }
 
 fn Switch.input_port(self, input: Int) -> Port {

@@ -83,6 +83,11 @@ pub fn Ledger.release(edit self, inputs: PortSet) {
   }
 }
 
+// The input with the most places in use, or the first of those that tie.
+pub fn Ledger.fullest_input(self) -> Port {
+  @occupancy.find_max_by(occupancy => occupancy.used) else panic("a ledger has every input")
+}
+
 pub fn Ledger.reset_counts(edit self) {
   claim @last == old @last
   claim every i: Port {

@@ -1,36 +1,36 @@
 // Finite buffers, case by case. A cell is one byte here, so a packet's size is its cells.
 import crossbar { Buffer, Counts, Delivery, Drop, Factor, Sharing, Switch, Tally }
 
-fn buffered(ports: Int, size: Int, sharing: Sharing) -> Switch {
+pub fn buffered(ports: Int, size: Int, sharing: Sharing) -> Switch {
   Switch.new(ports, cell_size: 1, buffer: Buffer { size, sharing })
 }
 
-fn cells(count: Size) -> List<u8> { List.filled(count, u8(0)) }
+pub fn cells(count: Size) -> List<u8> { List.filled(count, u8(0)) }
 
-fn full(output: Int) -> Drop { Drop { output, reason: :full } }
+pub fn full(output: Int) -> Drop { Drop { output, reason: :full } }
 
-fn over_limit(output: Int) -> Drop { Drop { output, reason: :over_limit } }
+pub fn over_limit(output: Int) -> Drop { Drop { output, reason: :over_limit } }
 
 // The places in use at each input.
-fn used(switch: Switch) -> List<Int> {
+pub fn used(switch: Switch) -> List<Int> {
   range(switch).map(input => switch.occupancy(input)?.used else panic("no buffer"))
 }
 
-fn peaks(switch: Switch) -> List<Int> {
+pub fn peaks(switch: Switch) -> List<Int> {
   range(switch).map(input => switch.occupancy(input)?.peak else panic("no buffer"))
 }
 
 // The counts for each pair of ports, and then for the whole switch.
-fn all_counts(switch: Switch) -> List<Counts?> {
+pub fn all_counts(switch: Switch) -> List<Counts?> {
   pairs = range(switch).flat_map(input => range(switch).map(output => switch.counts(input, output)))
   pairs + [switch.total_counts()]
 }
 
-fn tally(copies: Int, cells: Int) -> Tally { Tally { copies, cells } }
+pub fn tally(copies: Int, cells: Int) -> Tally { Tally { copies, cells } }
 
 fn range(switch: Switch) -> List<Int> { List.filled_by(switch.ports, port => port) }
 
-fn drain(edit switch: Switch) -> List<Delivery> {
+pub fn drain(edit switch: Switch) -> List<Delivery> {
   var deliveries = List<Delivery>()
   while not switch.is_empty() { deliveries.append(switch.tick().deliveries) }
   deliveries
