@@ -97,6 +97,20 @@ pub fn Audit.reset_counts(edit self) {
   for input in 0..@switch.ports { @check_places(input) }
 }
 
+// Returns whether the change was made.
+pub fn Audit.change_buffer(edit self, buffer: Buffer) -> ignorable Bool {
+  drops = @switch.last_drops()
+  refusal = @plain.change_buffer(buffer)
+  match refusal {
+    none => @switch.change_buffer(buffer)
+    some(problem) => expect @switch.change_buffer(buffer) fails problem
+  }
+
+  expect @switch.buffer == @plain.buffer and @switch.last_drops() == drops
+  for input in 0..@switch.ports { @check_places(input) }
+  refusal is none
+}
+
 pub fn Audit.tick(edit self) {
   tick = @switch.tick()
   @ticks += 1

@@ -8,7 +8,17 @@ type FewPlaces = Int where 1 <= it <= 12
 type FewBytes = Int where 0 <= it <= 6
 type Power = Int where -6 <= it <= 6
 type Rule = free | fixed(FewPlaces) | dynamic(Power)
-type Step = send(u8, u8, List<u8>, FewBytes) | tick | reset_counts
+type Step = send(u8, u8, List<u8>, FewBytes) | tick | reset_counts | change(FewPlaces, Rule)
+
+fn buffer_of(size: FewPlaces, rule: Rule) -> Buffer {
+  sharing: Sharing = match rule {
+    :free => :free
+    :fixed(cap) => :fixed(cap)
+    :dynamic(power) => :dynamic(F64(2).powi(power))
+  }
+
+  Buffer { size, sharing }
+}
 
 test "any traffic on a small switch with a buffer keeps the rules" (
   ports: Small,
@@ -18,14 +28,8 @@ test "any traffic on a small switch with a buffer keeps the rules" (
   rule: Rule,
   steps: List<Step>,
 ) {
-  sharing: Sharing = match rule {
-    :free => :free
-    :fixed(cap) => :fixed(cap)
-    :dynamic(power) => :dynamic(F64(2).powi(power))
-  }
-
   rounds: Rounds = if limit is some(n) { :at_most(n) } else { :to_completion }
-  var audit = Audit.new(ports, cell_size, rounds, Buffer { size, sharing }), rng = random.new(1)
+  var audit = Audit.new(ports, cell_size, rounds, buffer_of(size, rule)), rng = random.new(1)
   for step in steps {
     match step {
       :send(input, output, others, length) => {
@@ -34,6 +38,7 @@ test "any traffic on a small switch with a buffer keeps the rules" (
       }
       :tick => audit.tick()
       :reset_counts => audit.reset_counts()
+      :change(new_size, new_rule) => audit.change_buffer(buffer_of(new_size, new_rule))
     }
   }
 
@@ -62,6 +67,28 @@ test "heavy traffic beside a crowded output keeps the rules" {
 
   counts = audit.switch.total_counts() else panic("no buffer")
   expect (if sharing is :free { counts.full } else { counts.over_limit }).copies > 0
+  audit.drain()
+}
+
+test "heavy traffic keeps the rules while the buffer keeps changing" {
+  set_time_limit(120s)
+  (ports, ticks) = each((3, 300), (64, 20))
+  rules: List<Sharing> = [:free, :fixed(2), :fixed(5), :dynamic(0.25), :dynamic(2)]
+  var audit = Audit.new(ports, 4, :to_completion, Buffer { size: 16 }), rng = random.new(ports)
+  var outcomes = List<Bool>()
+  for _ in 0..ticks {
+    for input in 0..ports {
+      outputs = List.filled_by(1 + rng.below(3), _ => rng.below(ports))
+      audit.send(input, outputs, rng.bytes(rng.below(13)))
+      if not rng.chance(3.0 / F64(ports)) { continue }
+      buffer = Buffer { size: 1 + rng.below(32), sharing: rules[rng.below(rules.size)] }
+      outcomes.push(audit.change_buffer(buffer))
+    }
+
+    audit.tick()
+  }
+
+  expect outcomes.has(true) and outcomes.has(false)
   audit.drain()
 }
 

@@ -1,6 +1,6 @@
 // A slow, plain switch to compare the real one with. It uses no masks, keeps every cell as a value
 // of its own, and calls none of the package's code.
-import crossbar { Buffer, Crossing, Delivery, Drop, Rounds, Tick }
+import crossbar { Buffer, BufferProblem, Crossing, Delivery, Drop, Rounds, Tick }
 
 data Cell {
   packet: Int,
@@ -18,7 +18,7 @@ pub type PlainSwitch {
   ports: Int,
   cell_size: Int,
   rounds: Rounds,
-  buffer: Buffer?,
+  pub readonly buffer: Buffer?,
   now: Int,
   packets_sent: Int,
   // Both are by input, and then by output.
@@ -86,6 +86,20 @@ fn PlainSwitch.judge(self, input: Int, outputs: [Int], cells: Int) -> List<Drop>
   }
 
   drops
+}
+
+// Returns why the change was refused, if it was.
+pub fn PlainSwitch.change_buffer(edit self, buffer: Buffer) -> BufferProblem? {
+  if @buffer is none { return :no_buffer }
+  var problem: BufferProblem? = none, most: Int = buffer.size
+  for input in 0..@ports {
+    if @places_used(input) <= most { continue }
+    most = @places_used(input)
+    problem = :too_small(input, most)
+  }
+
+  if problem is none { @buffer = buffer }
+  problem
 }
 
 // The different cells in an input's queues.
