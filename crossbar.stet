@@ -871,10 +871,20 @@ pub fn Switch.reset_counts(edit self) {
 // Gives every input a new buffer, which judges the packets that are sent from now on. What's queued
 // stays, even over a new cap or threshold, so it has to fit in the new size.
 pub fn Switch.change_buffer(edit self, buffer: Buffer) fails BufferProblem {
+  spec before = old self
+
+  claim succeeds
+    == (before.buffer is not none
+      and every input: Port { before.cells_to_send(input) <= buffer.size })
+
+  // Only the buffer changes. Sending and asking both go by `fate`, which reads it.
+  claim if succeeds { identical(self, Switch { ..before, buffer }) }
+  claim if fails or before.buffer == buffer { identical(self, before) }
+
   if @buffer is none { fail :no_buffer }
-  input = @ledger.fullest_input()
-  used = @ledger.occupancy[input].used
-  if used > buffer.size { fail :too_small(input, used) }
+  fullest = @ledger.fullest_input()
+  used = @ledger.occupancy[fullest].used
+  if used > buffer.size { fail :too_small(fullest, used) }
   @buffer = buffer
 }
 

@@ -85,6 +85,8 @@ pub fn Ledger.release(edit self, inputs: PortSet) {
 
 // The input with the most places in use, or the first of those that tie.
 pub fn Ledger.fullest_input(self) -> Port {
+  claim every i: Port { @occupancy[i].used <= @occupancy[result].used }
+
   @occupancy.find_max_by(occupancy => occupancy.used) else panic("a ledger has every input")
 }
 
