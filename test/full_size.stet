@@ -118,6 +118,30 @@ fn overload_large_buffers(sharing: Sharing) {
   if everyone.any(input => switch.occupancy(input)?.used != 0) { panic("a place wasn't freed") }
 }
 
+// Full buffers are squeezed in every tick as they drain, from 20,000 places to one.
+fn shrink_large_buffers_as_they_drain() {
+  size = 20_000
+  var switch = Switch.new(ports, buffer: Buffer { size: 1 }), arrived = 0
+  switch.change_buffer(Buffer { size: Int.max_value() })
+  for n in 0..size {
+    for input in 0..ports { switch.send(input, n % ports, "x") }
+  }
+
+  inputs = List.filled_by(ports, input => input)
+  while not switch.is_empty() {
+    used = inputs.filter_map(input => switch.occupancy(input)?.used).max() else panic("no buffer")
+    switch.change_buffer(Buffer { size: used })
+    if used > 1 {
+      switch.change_buffer(Buffer { size: used - 1 }) catch :too_small(_, _) {}
+    }
+
+    if switch.buffer?.size != used { panic("a buffer shrank below its places in use") }
+    arrived += switch.tick().deliveries.size
+  }
+
+  if arrived != size * ports { panic("a packet was lost") }
+}
+
 fn main() {
   broadcast_a_large_packet()
   drain_deep_queues()
@@ -125,4 +149,5 @@ fn main() {
   overload_large_buffers(:free)
   overload_large_buffers(:fixed(400))
   overload_large_buffers(:dynamic(1))
+  shrink_large_buffers_as_they_drain()
 }
