@@ -81,11 +81,23 @@ From then on it's as if the packet had been sent to the accepting outputs alone.
 
 Without a buffer, nothing is dropped, and `occupancy`, `counts` and `total_counts` are none.
 
+### Changing the buffer
+`switch.change_buffer(Buffer { size: 16, sharing: :free })` gives every input of a running switch a new size and sharing rule. `switch.buffer` then reports it, and it judges each packet that's sent or asked about. Nothing else changes, so a peak may be above the new size. A queue that's over a new cap or threshold keeps its cells, and accepts nothing until the rule allows it.
+
+A change that can't be made changes nothing, and fails with a `BufferProblem`:
+
+| Failure | When |
+|-|-|
+| `:no_buffer` | The switch was made without a buffer. |
+| `:too_small(input, used)` | An input is using more places than the new size, since accepted cells are never thrown away. It names the fullest input, so `used` is the smallest size that would do now. Change to that, or let the switch drain and try again. |
+
 ## Experiments
 demo/main.stet has four experiments to start from, and the last compares the sharing rules beside a crowded output. Build it with `stet build demo/main.stet -o tmp/demo`, and run `tmp/demo`. The benchmarks in bench/ are built the same way.
 
 ## Speed
 bench/sweep.stet makes seven runs of 200,000 ticks on 64 ports, with packets of mixed sizes, at loads of 50% to 95%. On one core of a 2 GHz server it takes about 2.7 s, or 2 microseconds a tick, and about a third of that is the caller making traffic and reading bytes. Without AVX-512 it takes about 15% longer. It peaks at 15 MB, of which 13 MB is the bytes queued for an overloaded output. bench/main.stet times other kinds of traffic. With a buffer, its heavy runs take 30% to 45% longer.
+
+A switch without a buffer is about 2% slower than it was before the package had buffers. As an importing program on an AMD EPYC core, the sweep takes 1.80 s, against 1.78 s (medians of 16), and 1.6% more CPU time when the two builds share a core, which cancels most noise. Six other ways of writing the same seven runs ranged from 3% faster to 3% slower. One user has measured 7% for theirs, 1.59 s against 1.48 s. Most of the cost measured here goes with the test for a buffer in `send`, which is compiled into the caller's loop. No simple rearrangement won it back for every caller.
 
 `percentile` and `histogram` go through every length of wait, so they get slower as an overloaded output's waits grow. Call them now and then, and not in every tick. The other figures are cheap at any time.
 
@@ -98,6 +110,7 @@ These hold for every switch and any series of calls, of the code that really run
 - **Nothing is lost, repeated or changed.** A packet with at least one output always gets a number if its ports exist. Each of its outputs is either listed in `last_drops`, or has it join the end of its queue, once. It joins no other queue. A tick moves just the cells that it reports, each the next of its queue's first packet. A packet is delivered just when its last cell crosses, with the bytes that were sent. A call that's refused changes nothing.
 - **Drops.** An output drops a packet just when the rules above say, for the reason that they give, and never without a buffer. `would_drop` lists just the drops that sending would, and fails on just the same calls.
 - **Places.** An input's places in use are exactly the different cells that it still has to send, and never more than its buffer's size.
+- **Changing the buffer.** A change succeeds just when the switch has a buffer, and every input's places in use fit in the new size. It then changes the buffer and nothing else, and sending and `would_drop` both go by the new one. A change that fails, or is to the same buffer, leaves the switch exactly as it was.
 - **No queue waits forever.** Whatever else is sent, a queue's next cell crosses within 1,048,576 ticks, which is 4 × 64³. That bound is loose, and only rules out starving.
 - **A delivery's times.** Its `sent_at` is the switch's `now` when it was sent, and `wait + cells` is the ticks since. `cells` is the fewest that hold it, and at least one (queue.stet).
 - **The queues' lengths.** `queued_cells` and `is_empty` agree with what the queues hold, and so do the requests that the arbiter sees.
@@ -115,4 +128,4 @@ Outside the arbiter, the proofs are about calls that return, and don't rule out 
 - That `queued_cells`, `is_empty`, `mean`, `longest`, `would_drop` and a buffer's figures stay cheap in a long run.
 - That ordinary use doesn't panic, that a refusal names the right problem, and that slots are used again.
 
-The tests in tests/ run generated and heavy traffic, and check each tick against the rules and against a plain switch that uses no masks. test/full_size.stet runs large packets and deep queues through 64 ports, feeds them as they drain, and overloads large buffers.
+The tests in tests/ run generated and heavy traffic, and check each tick against the rules and against a plain switch that uses no masks. test/full_size.stet runs large packets and deep queues through 64 ports, feeds them as they drain, and overloads and shrinks large buffers.
