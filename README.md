@@ -102,30 +102,30 @@ A switch without a buffer is about 2% slower than it was before the package had 
 `percentile` and `histogram` go through every length of wait, so they get slower as an overloaded output's waits grow. Call them now and then, and not in every tick. The other figures are cheap at any time.
 
 ## What's proved
-These hold for every switch and any series of calls, of the code that really runs, with its vector rounds, multicast, shared slots and spills. They're claims on `Switch` and its methods, in crossbar.stet, unless another file is named.
+These are proved of the code that really runs, for every switch and any series of calls. They're claims on `Switch` and its methods, in crossbar.stet, unless another file is named.
 
 - **One cell a port.** In a tick, each output takes at most one cell, and all the outputs that take from one input take the same cell of the same packet.
 - **No needless idling.** When rounds run to completion, no idle input holds a cell for an idle output. With any limit on rounds, a tick moves a cell if the switch holds one.
 - **Order.** Packets from one input to one output arrive in the order that they were sent, whether they're for one output or for several.
-- **Nothing is lost, repeated or changed.** A packet with at least one output always gets a number if its ports exist. Each of its outputs is either listed in `last_drops`, or has it join the end of its queue, once. It joins no other queue. A tick moves just the cells that it reports, each the next of its queue's first packet. A packet is delivered just when its last cell crosses, with the bytes that were sent. A call that's refused changes nothing.
+- **Nothing is lost, repeated or changed.** A packet with at least one output always gets a number if its ports exist. For each of its outputs, it's either listed in `last_drops` or joins the end of that output's queue, once. It joins no other queue. A tick moves just the cells that it reports, each the next of its queue's first packet. A packet is delivered just when its last cell crosses, with the bytes that were sent. A call that's refused changes nothing.
 - **Drops.** An output drops a packet just when the rules above say, for the reason that they give, and never without a buffer. `would_drop` lists just the drops that sending would, and fails on just the same calls.
 - **Places.** An input's places in use are exactly the different cells that it still has to send, and never more than its buffer's size.
 - **Changing the buffer.** A change succeeds just when the switch has a buffer, and every input's places in use fit in the new size. It then changes the buffer and nothing else, and sending and `would_drop` both go by the new one. A change that fails, or is to the same buffer, leaves the switch exactly as it was.
-- **No queue waits forever.** Whatever else is sent, a queue's next cell crosses within 1,048,576 ticks, which is 4 × 64³. That bound is loose, and only rules out starving.
+- **No queue waits forever.** Whatever else is sent, the cell at the front of a queue crosses within 1,048,576 ticks, which is 4 × 64³. That bound is loose, and only rules out starving. It doesn't say that the switch keeps up with its traffic, so queues and waits can still grow without limit.
 - **A delivery's times.** Its `sent_at` is the switch's `now` when it was sent, and `wait + cells` is the ticks since. `cells` is the fewest that hold it, and at least one (queue.stet).
-- **The queues' lengths.** `queued_cells` and `is_empty` agree with what the queues hold, and so do the requests that the arbiter sees.
-- **The rounds end.** A tick always ends, and the arbiter never panics (arbiter.stet). The `rounds` that a tick reports is within its limit. That the pairing really stops at the limit, and no sooner, is only tested.
-- **The rotating pick.** In every round, however busy, each output grants the nearest requester at or after its priority, and each input accepts the nearest grant. The one exception is giving way (arbiter.stet).
-- **Giving way.** A cell gives up its turn only if it's multicast, and only to an older cell that's either multicast or bound for one of the outputs that accepted its own packet. It always gives way to the oldest such cell that's granted in that round, except in a first round once its input has counted three times (arbiter.stet). That the count is kept exactly as NOTES.md says is only tested.
+- **The queues' lengths.** `queued_cells` and `is_empty` agree with what the queues hold, and an input has a request for an output just when it holds a cell for it.
+- **The rounds end.** A tick always ends, and pairing the ports never panics (arbiter.stet). The `rounds` that a tick reports is within its limit. That the pairing really stops at the limit, and no sooner, is only tested.
+- **The rotating pick.** In every round, however busy, each output grants the first requester that it comes to, going round from its priority, and each input accepts a grant in the same way. The one exception is giving way, below (arbiter.stet).
+- **Giving way.** A cell gives up its turn only if it's multicast, and only to an older cell that's either multicast or bound for one of the outputs that accepted its own packet. It always gives way to the oldest such cell that's granted in that round, except in a tick's first round if its input has already given way three times since its priority moved (arbiter.stet). That those times are counted exactly as NOTES.md says is only tested.
 
-Outside the arbiter, the proofs are about calls that return, and don't rule out a panic. Indexes and sums that aren't proved safe are checked at run time. So are a wait's not being negative, and a spilled packet's header being in one chunk. The proofs take the compiler and the claims of Stet's standard library on trust.
+Apart from pairing the ports, the proofs are about calls that return, and don't rule out a panic. Indexes and sums that aren't proved safe are checked at run time, and so are a few other things, such as that no wait is negative. The proofs take the compiler and the claims of Stet's standard library on trust.
 
 ## What's only tested
 - That a tick makes exactly the pairs that iSLIP and the rules in NOTES.md would, and that `rounds` is exactly how many that took.
-- That queues are served far sooner than the proved bound, and that a split multicast stream comes together again, alone or mixed with unicast packets at up to 80% load.
+- That queues are served far sooner than the proved bound, and that a split multicast stream comes together again, alone or mixed with unicast packets at up to 80% load. The tests use one-cell packets and brief rivals, and REVIEWS.md has streams at that load that never catch up.
 - The statistics: that `waits` records each delivery's wait, and its count, mean, longest, percentiles and histogram.
-- A buffer's counts and peaks, and what clearing them does. Also that a factor is refused unless it's one of the thirteen, and that a buffer that drops nothing gives the same run as none.
+- A buffer's counts and peaks, and what clearing them does. Also that a factor is refused unless it's a power of two from 1/64 to 64, and that a buffer that drops nothing gives the same run as none.
 - That `queued_cells`, `is_empty`, `mean`, `longest`, `would_drop` and a buffer's figures stay cheap in a long run.
-- That ordinary use doesn't panic, that a refusal names the right problem, and that slots are used again.
+- That ordinary use doesn't panic, that a refusal names the right problem, and that the queues reuse their memory.
 
 The tests in tests/ run generated and heavy traffic, and check each tick against the rules and against a plain switch that uses no masks. test/full_size.stet runs large packets and deep queues through 64 ports, feeds them as they drain, and overloads and shrinks large buffers.
