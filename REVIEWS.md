@@ -1,5 +1,51 @@
 # Reviews
 
+## 2027-01-08, of 774f03b
+One more bug, again in multicast waits. The code hasn't changed since the review below, so its bug is still open. I saw no lost, repeated, reordered or changed packet, and no panic in the package.
+
+### Bug: one crowded output holds a multicast stream's quiet outputs to its own pace
+SPEC.md asks that "one crowded output doesn't block traffic bound for the others". README.md says that "a quiet output can run ahead of a crowded one", and warns only of an input "near full load".
+
+**Input.** On 2 ports, input 0 sends a one-cell packet to both outputs in three ticks of every five. Input 1 sends a cell to output 0 in every other tick. So output 0 is offered 110%, and output 1 and input 0 are each at 60%.
+
+```stet
+var switch = Switch.new(2), quiet = Waits.new()
+for t in 0..600_000 {
+  if t % 5 < 3 { switch.multicast(0, [0, 1], "") }
+  if t % 2 == 0 { switch.send(1, 0, "") }
+  for delivery in switch.tick().deliveries {
+    if delivery.output == 1 { quiet.record(delivery.wait) }
+  }
+}
+```
+
+**Right answer.** Only output 0's queues grow. Waits at output 1 stay short, and a buffer with a cap or a threshold drops nothing there. That's what happens when output 0 is even more crowded: on 3 ports, with input 2 sending just as input 1 does, the longest wait at output 1 is 2, and the default sharing drops none of its copies.
+
+**What it did.** Output 1 gets only half a cell a tick, and is never more than one cell ahead of output 0. Its longest wait is 10,000 after 60,000 ticks, and 100,000 after 600,000. By then input 0's queues hold 60,000 and 59,999 cells. A broadcast on 16 ports gives the same figures, and 1,500-byte packets at the same loads give nearly the same.
+
+With a buffer of 512 places, output 1 drops 16% to 17% of its 360,000 copies under every sharing rule: 59,489 with `:free`, 58,597 with `:fixed(256)` and 59,165 with `:dynamic(1.0)`.
+
+No proved rule is broken, since input 0 isn't idle. Output 0's turns take half of its ticks, and output 1 needs 60%. So the rotating priorities and the promise about a crowded output seem to conflict here, and the owner may have to choose.
+
+### For the owner to decide
+- **"Near full load" can be 10% to 50% on a large switch.** README.md names this gap, but its one example is of 8 ports, and copes with 90%. On 64 ports, input 0 broadcasts a one-cell packet at a steady gap. Then in each tick, each other input in turn sends a cell to a drawn output with the chance below, from `random.new(1)`. No output is above 70% load, yet the broadcast's waits keep growing, and seeds 2 and 3 agree.
+
+  | Input 0's load | Each other input's | Rounds | Longest wait after 100,000 and 400,000 ticks |
+  |-|-|-|-|
+  | 50% | 5% | to completion | 4,715 and 18,829 |
+  | 20% | 50% | to completion | 5,822 and 23,565 |
+  | 10% | 50% | at most 1 | 36,769 and 147,490 |
+
+  On 32 ports, the first row's longest wait is 9. This differs from the earlier review's bug, since the first two rows catch up once the other inputs stop. If it's accepted, README.md should say how low the limit can be.
+
+### What else I tried
+- 600 random runs against a model that I wrote apart from the tests, in Python. They had 2 to 64 ports, mostly over 33, bursts of 255 to 300 packets, packets on either side of 4,096 bytes, every sharing rule, changes of buffer, and cleared counts and waits. Every crossing, delivery, count of rounds, drop, refusal and figure agreed.
+- The same runs in four builds of an importing program: plain, without AVX-512, development and JavaScript. That program also passes `stet release`.
+- One input alone, sending to drawn groups of 4 to 32 outputs at up to 70% load. It kept up.
+- Copies of one busy switch, drained by four tasks, which all gave the same deliveries. A caller can't write to a switch's clock, buffer or waits.
+- One wait recorded 200,000 times, and the largest Int as a wait.
+- Time and memory with 64 queues held at 1 to 1,000 cells, the demo, and both benchmarks. The sweep took 2.7 s and 15 MB, as README.md says.
+
 ## 2027-01-08, of 055ab73
 One bug, in waiting times. I saw no lost, repeated, reordered or changed packet, and no panic in the package.
 
