@@ -1,0 +1,61 @@
+// An input with no rival catches up at any load below 87.5%.
+import crossbar { Switch }
+import random
+
+fn zeros(size: Size) -> List<u8> { List.filled(size, u8(0)) }
+
+test "one rival packet doesn't leave a stream at 80% load behind" {
+  var switch = Switch.new(4)
+  lists: List<List<Int>> = [[3], [0, 1, 3], [0, 2]]
+  for tick in 0..60_000 {
+    if tick % 5 < 4 { switch.multicast(0, lists[(tick / 5) % 3], "") }
+    if tick == 0 { switch.send(1, 0, zeros(1500)) }
+    switch.tick()
+  }
+
+  expect (switch.waits.count, switch.waits.longest()) == (96_001, 14)
+}
+
+// Input 0 sends 24 cells every `gap` ticks, going round `lists`. Input 1 sends 200 at the start.
+fn longest_wait(ports: Int, gap: Int, lists: List<List<Int>>, rival_output: Int) -> Int? {
+  var switch = Switch.new(ports)
+  for tick in 0..60_000 {
+    if tick % gap == 0 {
+      switch.multicast(0, lists[(tick / gap) % lists.size], zeros(1500))
+    }
+
+    if tick == 0 { switch.send(1, rival_output, zeros(12_800)) }
+    switch.tick()
+  }
+
+  switch.waits.longest()
+}
+
+test "a stream of long packets at 75% load catches up" {
+  expect longest_wait(ports: 3, gap: 32, lists: [[2], [0, 2], [0, 1]], rival_output: 0) == 113
+}
+
+test "a stream of long packets that are all multicast catches up" {
+  lists: List<List<Int>> = [[1, 4], [0, 4], [2, 3, 4]]
+  expect longest_wait(ports: 5, gap: 30, lists: lists, rival_output: 4) == 191
+}
+
+test "an input that's alone keeps up with random broadcasts and unicast packets at 80% load" {
+  set_time_limit(120s)
+  var switch = Switch.new(16), rng = random.new(each(1..=3))
+  everyone = List.filled_by(16, output => output)
+  for _quarter in 0..4 {
+    switch.reset_waits()
+    for _ in 0..250_000 {
+      if rng.chance(1.0 / 30.0) {
+        outputs = if rng.chance(0.3) { everyone[..] } else { everyone[rng.below(16)..][..1] }
+        switch.multicast(0, outputs, zeros(1500))
+      }
+
+      switch.tick()
+    }
+
+    mean = switch.waits.mean() else panic("nothing arrived")
+    expect mean < 200.0
+  }
+}
