@@ -66,6 +66,9 @@ spec fn Arbiter.refusals_left(self, input: Port, output: Port) -> Int {
     + max(max_deferrals - @deferrals[input], 0)
 }
 
+// For how many more ticks an input is sure to finish a cell, if it has no rival.
+pub spec fn Arbiter.sure_ticks(self, input: Port) -> Int { max_deferrals - @deferrals[input] }
+
 // An output's priority moves past its favorite input if they're paired. Otherwise it stays, and
 // that input comes nearer to accepting it.
 pub spec fn Arbiter.has_taken_turns(

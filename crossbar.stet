@@ -161,6 +161,7 @@ pub type Switch {
     @ports == old @ports and @cell_size == old @cell_size and @rounds == old @rounds
   }
   claim every method except [change_buffer] { identical(@buffer, old @buffer) }
+  claim every method except [tick] { @arbiter == old @arbiter }
   // Only the first three add, move or drop a packet, or set the clock. The last two change just
   // figures or the buffer, as their own claims say.
   claim every pub method except [send, multicast, tick, reset_counts, change_buffer] {
@@ -238,6 +239,22 @@ spec fn Switch.keeps_countdowns(self, before: Switch) -> Bool {
       @ticks_left(input, output) <= before.ticks_left(input, output)
     }
   }
+}
+
+// An input holds cells, and no other input holds one for any of their outputs.
+spec fn Switch.is_unrivaled(self, input: Port) -> Bool {
+  (any output: Port { @queued(input, output).size > 0 }) and every other: Port, output: Port {
+    other == input or @queued(input, output).size == 0 or @queued(other, output).size == 0
+  }
+}
+
+// In a tick, a cell has reached the last of its outputs, or else the input has missed. It misses
+// only when it has no sure ticks left, and then has seven again.
+spec fn Switch.keeps_pace(self, before: Switch, input: Port) -> Bool {
+  finished = before.cells_to_send(input) - @cells_to_send(input)
+  had = before.arbiter.sure_ticks(input)
+  has = @arbiter.sure_ticks(input)
+  (finished == 1 and has >= had - 1) or (finished == 0 and had <= 0 and has >= 7)
 }
 
 spec fn mirrors(requests: Requests, queues: Queues, input: Port, output: Port) -> Bool {
@@ -600,6 +617,11 @@ pub fn Switch.tick(edit self) -> ignorable Tick {
     if before.queued(input, output).size > 0 and not result.pairs_up(input, output) {
       @ticks_left(input, output) < before.ticks_left(input, output)
     }
+  }
+
+  // An input with no rival finishes a cell in at least seven ticks of any eight.
+  claim every input: Port {
+    if before.is_unrivaled(input) { @keeps_pace(before, input) }
   }
 
   // A tick ends, and moves a cell if there's one to move.

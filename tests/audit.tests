@@ -1,6 +1,8 @@
 // Runs a switch, and checks each tick in two ways: against the plain switch, and against the rules
 // in NOTES.md, which hold whichever way the ports are paired.
-import crossbar { Buffer, Counts, Drop, DropReason, Occupancy, Rounds, Switch, Tally, Tick }
+import crossbar {
+  Buffer, Counts, Crossing, Drop, DropReason, Occupancy, Rounds, Switch, Tally, Tick,
+}
 import ./plain { PlainSwitch }
 
 // A packet that an output has yet to get.
@@ -21,6 +23,8 @@ pub type Audit {
   // Since the counts were cleared: every copy, and the most places that each input has used.
   offers: List<Offer>,
   peaks: List<Int>,
+  // For each input, the last tick in which it finished no cell, if it has been unrivaled since.
+  last_misses: List<Int?>,
 }
 
 pub fn Audit.new(ports: Int, cell_size: Int, rounds: Rounds, buffer: Buffer? = none) -> Audit {
@@ -32,6 +36,7 @@ pub fn Audit.new(ports: Int, cell_size: Int, rounds: Rounds, buffer: Buffer? = n
     waits: Map(),
     offers: [],
     peaks: List.filled(ports, 0),
+    last_misses: List.filled(ports, none),
   }
 }
 
@@ -117,7 +122,9 @@ pub fn Audit.tick(edit self) {
   expect @switch.now == @ticks
   expect_one_cell_per_port(tick)
   if @switch.rounds is :to_completion { @expect_no_idle_pair(tick) }
+  unrivaled = @unrivaled_inputs()
   @settle(tick)
+  @check_pace(tick, unrivaled)
   expect @switch.is_empty() == @owed.is_empty()
   expect tick == @plain.tick()
   for input in 0..@switch.ports { @check_places(input) }
@@ -144,6 +151,36 @@ fn Audit.expect_no_idle_pair(self, tick: Tick) {
   busy_inputs = Set.of(tick.crossings.map(crossing => crossing.input))
   busy_outputs = Set.of(tick.crossings.map(crossing => crossing.output))
   for (input, output), _ in @owed { expect busy_inputs.has(input) or busy_outputs.has(output) }
+}
+
+// The inputs that hold cells, and only for outputs that no other input holds one for.
+fn Audit.unrivaled_inputs(self) -> Set<Int> {
+  pairs = @owed.keys()
+  var holders = Map<Int, Int>()
+  for (_, output) in pairs { holders.increment(output) }
+  rivaled = pairs.filter(pair => holders[pair.1] > 1)
+  Set.of(pairs.map(pair => pair.0)).difference(Set.of(rivaled.map(pair => pair.0)))
+}
+
+// In any eight ticks in a row in which an input is unrivaled, at least seven of its cells reach the
+// last of their outputs.
+fn Audit.check_pace(edit self, tick: Tick, unrivaled: Set<Int>) {
+  for input in 0..@switch.ports {
+    if not unrivaled.has(input) {
+      @last_misses[input] = none
+    } else if not tick.crossings.any(crossing => crossing.input == input and not @owes(crossing)) {
+      if @last_misses[input] is some(last_miss) { expect @ticks - last_miss >= 8 }
+      @last_misses[input] = @ticks
+    }
+  }
+}
+
+// Whether some output has yet to get the cell that crossed.
+fn Audit.owes(self, crossing: Crossing) -> Bool {
+  @owed.any((pair, packets) => {
+    pair.0 == crossing.input
+      and packets.any(owed => owed.packet == crossing.packet and owed.crossed <= crossing.cell)
+  })
 }
 
 // Only the next cell of a pair's oldest packet may cross, and only that packet may arrive. Waits

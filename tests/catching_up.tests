@@ -1,6 +1,7 @@
 // An input with no rival catches up at any load below 87.5%.
-import crossbar { Switch }
+import crossbar { Rounds, Switch }
 import random
+import ./audit { Audit }
 
 fn zeros(size: Size) -> List<u8> { List.filled(size, u8(0)) }
 
@@ -57,5 +58,64 @@ test "an input that's alone keeps up with random broadcasts and unicast packets 
 
     mean = switch.waits.mean() else panic("nothing arrived")
     expect mean < 200.0
+  }
+}
+
+data Send { outputs: List<Int>, cells: Size }
+
+// A few packets to send over and over, each for one output, a few or many.
+fn draw_pattern(ports: Int, edit rng: random.Rng) -> List<Send> {
+  most_cells = [1, 4, 24][rng.below(3)]
+  List.filled_by(rng.between(2, 8), _ => {
+    fanout = [1, 2, 3, ports][rng.below(4)]
+    outputs = List.filled_by(fanout, _ => rng.below(ports))
+    Send { outputs, cells: rng.between(1, most_cells) }
+  })
+}
+
+// This says nothing of how an input chooses. The audit checks its pace in each tick without a
+// rival.
+test "any backlog drains by seven cells in every eight ticks once its rivals stop" {
+  set_time_limit(120s)
+  rounds: Rounds = each(:at_most(1), :at_most(2), :to_completion)
+  var rng = random.new(each(0..40))
+  ports = [2, 3, 4, 5, 16, 64][rng.below(6)]
+  input = rng.below(ports)
+  pattern = draw_pattern(ports, edit rng)
+
+  var audit = Audit.new(ports, 1, rounds)
+  for n in 0..24 {
+    Send { outputs, cells } = pattern[n % pattern.size]
+    audit.send(input, outputs, zeros(cells))
+    if rng.chance(0.1) {
+      rival = (input + rng.between(1, ports - 1)) % ports
+      audit.send(rival, outputs.first_items(rng.between(1, 2)), zeros(rng.below(30)))
+    }
+
+    if rng.chance(0.5) { audit.tick() }
+  }
+
+  audit.drain()
+}
+
+test "any stream at 85% load empties its queues again after a long rival packet" {
+  set_time_limit(120s)
+  rounds: Rounds = each(:at_most(1), :to_completion)
+  var rng = random.new(each(0..150))
+  ports = [2, 3, 4, 5, 16, 64][rng.below(6)]
+  pattern = draw_pattern(ports, edit rng)
+
+  var switch = Switch.new(ports, cell_size: 1, rounds: rounds), packets = 0, cells_sent = 0
+  switch.send(1, pattern[0].outputs[0], zeros(200))
+  while not switch.is_empty() {
+    if 100 * cells_sent <= 85 * switch.now {
+      Send { outputs, cells } = pattern[packets % pattern.size]
+      switch.multicast(0, outputs, zeros(cells))
+      packets += 1
+      cells_sent += cells
+    }
+
+    switch.tick()
+    expect switch.now < 20_000
   }
 }
