@@ -111,12 +111,12 @@ These are proved of the code that really runs, for every switch and any series o
 - **Drops.** An output drops a packet just when the rules above say, for the reason that they give, and never without a buffer. `would_drop` lists just the drops that sending would, and fails on just the same calls.
 - **Places.** An input's places in use are exactly the different cells that it still has to send, and never more than its buffer's size.
 - **Changing the buffer.** A change succeeds just when the switch has a buffer, and every input's places in use fit in the new size. It then changes the buffer and nothing else, and sending and `would_drop` both go by the new one. A change that fails, or is to the same buffer, leaves the switch exactly as it was.
-- **No queue waits forever.** Whatever else is sent, the cell at the front of a queue crosses within 1,048,576 ticks, which is 4 × 64³. That bound is loose, and only rules out starving. It doesn't say that the switch keeps up with its traffic, so queues and waits can still grow without limit.
+- **No queue waits forever.** Whatever else is sent, the cell at the front of a queue crosses within 2,097,152 ticks, which is 8 × 64³. That bound is loose, and only rules out starving. It doesn't say that the switch keeps up with its traffic, so queues and waits can still grow without limit.
 - **A delivery's times.** Its `sent_at` is the switch's `now` when it was sent, and `wait + cells` is the ticks since. `cells` is the fewest that hold it, and at least one (queue.stet).
 - **The queues' lengths.** `queued_cells` and `is_empty` agree with what the queues hold, and an input has a request for an output just when it holds a cell for it.
 - **The rounds end.** A tick always ends, and pairing the ports never panics (arbiter.stet). The `rounds` that a tick reports is within its limit. That the pairing really stops at the limit, and no sooner, is only tested.
 - **The rotating pick.** In every round, however busy, each output grants the first requester that it comes to, going round from its priority, and each input accepts a grant in the same way. The one exception is giving way, below (arbiter.stet).
-- **Giving way.** A cell gives up its turn only if it's multicast, and only to an older cell that's either multicast or bound for one of the outputs that accepted its own packet. It always gives way to the oldest such cell that's granted in that round, except in a tick's first round if its input has already given way three times since its priority moved (arbiter.stet). That those times are counted exactly as NOTES.md says is only tested.
+- **Giving way.** A cell gives up its turn only if it's multicast, and only to an older cell: the oldest multicast cell granted to its input in that round, or a still older unicast cell granted by one of the outputs that accepted that one's packet. It always gives way to the oldest of those, except in a tick's first round if its input has already given way seven times since its priority moved (arbiter.stet). That those times are counted exactly as NOTES.md says is only tested.
 
 Apart from pairing the ports, the proofs are about calls that return, and don't rule out a panic. Indexes and sums that aren't proved safe are checked at run time, and so are a few other things, such as that no wait is negative. The proofs take the compiler and the claims of Stet's standard library on trust.
 

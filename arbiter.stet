@@ -18,8 +18,8 @@ pub type RoundLimit = Int where it >= 1
 pub type Rounds = to_completion | at_most(RoundLimit)
 
 // How many times an input may put off the output whose turn it is, to let others catch up.
-// In trials on 16 ports, 3 carried nearly as much multicast traffic as no limit did.
-const max_deferrals = 3
+// With no rival, only the tick after that many can fail to finish a cell, so at most one in eight.
+const max_deferrals = 7
 
 pub data Matching {
   // The outputs that take a cell.
@@ -91,8 +91,8 @@ pub spec fn Arbiter.has_taken_turns(
 }
 
 // Each input that one of `outputs` granted has chosen the first such output, going round from its
-// priority, or else the oldest cell that that output's gives way to. In a first round, it gives way
-// just if it has done so fewer than three times since its priority moved.
+// priority, unless that one's cell is multicast and gives way. In a first round, it gives way just
+// if it has done so fewer than seven times since its priority moved.
 spec fn accepts_in_turn(
   round: Round,
   requests: Requests,
@@ -110,28 +110,42 @@ spec fn accepts_in_turn(
     }
 
     if outputs.has(output) and is_first {
-      if is_first_round and before.deferrals[input] >= 3 {
-        round.choice[input] == output
+      chosen = round.choice[input]
+      has_to_take_turn = is_first_round and before.deferrals[input] >= 7
+      if has_to_take_turn or not requests.multicast[input].has(output) {
+        chosen == output
       } else {
-        may_take_turn(requests, input, round.choice[input], output) and every other: Port {
-          if outputs.has(other)
-              and round.source[other] == input
-              and may_take_turn(requests, input, other, output) {
-            not has_older_cell(requests, input, other, round.choice[input])
-          }
-        }
+        (chosen == output or has_older_cell(requests, input, chosen, output))
+          and any oldest: Port { clears_way_for(round, requests, outputs, input, oldest) }
       }
     }
   }
 }
 
-// An output's turn is its own, except that a multicast cell may give way to an older cell that's
-// multicast too, or is bound for one of its own packet's outputs.
-spec fn may_take_turn(requests: Requests, input: Port, taker: Port, in_turn: Port) -> Bool {
-  taker == in_turn
-    or (requests.group(input, in_turn) is some(group)
-      and (requests.multicast[input].has(taker) or group.has(taker))
-      and has_older_cell(requests, input, taker, in_turn))
+// Of the grants that an input has from `outputs`, the one from `oldest` is for the oldest multicast
+// cell. The input has chosen the oldest of that cell and those granted by its packet's outputs.
+spec fn clears_way_for(
+  round: Round,
+  requests: Requests,
+  outputs: PortSet,
+  input: Port,
+  oldest: Port,
+) -> Bool {
+  group = requests.group(input, oldest) else return false
+  chosen = round.choice[input]
+  outputs.has(oldest)
+    and round.source[oldest] == input
+    and (chosen == oldest
+      or (group.has(chosen) and has_older_cell(requests, input, chosen, oldest)))
+    and every other: Port {
+      if outputs.has(other) and round.source[other] == input {
+        if requests.multicast[input].has(other) {
+          not has_older_cell(requests, input, other, oldest)
+        } else {
+          not (group.has(other) and has_older_cell(requests, input, other, chosen))
+        }
+      }
+    }
 }
 
 // The input's next cell for `output` is from an earlier packet than its next for `other`, or is an
@@ -148,7 +162,7 @@ spec fn has_older_cell(requests: Requests, input: Port, output: Port, other: Por
 pub spec fn Arbiter.ticks_left(self, requests: Requests, input: Port, output: Port) -> Int {
   opaque
 
-  claim 0 <= result < 1_048_576
+  claim 0 <= result < 2_097_152
 
   start = @priorities.grant[output]
   favorite = @favorite(requests, output)
@@ -312,9 +326,9 @@ inline fn Arbiter.request_again(edit self, requests: Requests, idle_inputs: Port
 }
 
 // An input offers the cell that's next in turn, except that a multicast cell gives way to the
-// oldest of its contenders, if that's older. Without that, outputs that had once taken a cell in
-// different ticks would stay out of step, and every later cell would have to be offered twice.
-// Returns the inputs that put off a turn.
+// oldest multicast cell granted, and that one to a still older unicast cell that holds it up.
+// Without that, outputs that had once taken a cell in different ticks would stay out of step, and
+// every later cell would have to be offered twice. Returns the inputs that put off a turn.
 inline fn Arbiter.favor_older_cells(
   edit self,
   requests: Requests,
@@ -332,25 +346,63 @@ inline fn Arbiter.favor_older_cells(
   claim @round.picks_one_each(open, turns)
   claim @defers_only(old @round, result, is_first_round)
   claim every input: Port {
-    may_take_turn(requests, input, @round.choice[input], (old @round).choice[input])
+    if turns.inputs.has(input) {
+      @has_favored_older_cells(old @round, requests, open, is_first_round, input)
+    }
   }
 
-  claim every output: Port {
-    if contends(old @round, requests, old turns, output) {
-      @has_weighed(requests, is_first_round, output)
+  if turns.rivals.is_empty() { return no_ports }
+
+  multicast = turns.rivals.intersection(turns.multicast)
+  to_multicast = @give_way(requests, is_first_round, multicast, edit turns, open)
+  spec oldest = @round.choice
+  unicast = unicast_contenders(@round, requests, turns)
+  to_unicast = @give_way(requests, is_first_round, unicast, edit turns, open)
+  prove every input: Port {
+    if turns.inputs.has(input)
+        and requests.multicast[input].has((old @round).choice[input])
+        and @may_defer(is_first_round, input) {
+      clears_way_for(@round, requests, open, input, oldest[input])
     }
+  }
+
+  to_multicast.union(to_unicast)
+}
+
+// Each input that may still give way chooses the oldest of the cell that it had chosen and those
+// that `contenders` granted it. Returns the inputs whose choice changed.
+inline fn Arbiter.give_way(
+  edit self,
+  requests: Requests,
+  is_first_round: Bool,
+  contenders: PortSet,
+  edit turns: Turns,
+  open: ProofOnly<PortSet>,
+) -> PortSet {
+  proved require @round.picks_one_each(open, turns)
+  proved require every output: Port {
+    if open.has(output) { requests.has(@round.source[output], output) }
+  }
+
+  proved require every output: Port {
+    if contenders.has(output) { open.has(output) }
+  }
+
+  claim @round.picks_one_each(open, turns)
+  claim @defers_only(old @round, result, is_first_round)
+  claim yields_only_to(old @round, @round, requests, contenders)
+  claim every output: Port {
+    if contenders.has(output) { @has_weighed(requests, is_first_round, output) }
   }
 
   var deferred = no_ports
-  for rival in contenders(@round, requests, turns).members() {
+  for rival in contenders.members() {
     invariant every output: Port {
-      if _rest.left.has(output) {
-        open.has(output) and contends(old @round, requests, old turns, output)
-      }
+      if _rest.left.has(output) { contenders.has(output) }
     }
 
     invariant every output: Port {
-      if contends(old @round, requests, old turns, output) and not _rest.left.has(output) {
+      if contenders.has(output) and not _rest.left.has(output) {
         @has_weighed(requests, is_first_round, output)
       }
     }
@@ -371,17 +423,17 @@ inline fn Arbiter.favor_older_cells(
   deferred
 }
 
-// The rivals that may take a multicast cell's turn: those with multicast cells, and those that its
-// own packet was sent to, where it may be waiting behind a unicast cell. Other unicast cells don't
-// hold it up, and a backlog of them for a crowded output would take turn after turn.
-inline fn contenders(round: Round, requests: Requests, turns: Turns) -> PortSet {
+// The rivals with unicast cells that the chosen multicast cell may be waiting behind, since its
+// packet is for them too. Other unicast cells don't hold it up, and a backlog of them for a crowded
+// output would take turn after turn.
+inline fn unicast_contenders(round: Round, requests: Requests, turns: Turns) -> PortSet {
   proved require every rival: Port {
     if turns.rivals.has(rival) { requests.has(round.source[rival], rival) }
   }
 
   claim every rival: Port { result.has(rival) == contends(round, requests, turns, rival) }
 
-  var found = turns.rivals.intersection(turns.multicast)
+  var found = no_ports
   for rival in turns.rivals.without(turns.multicast).members() {
     invariant every o: Port {
       if _rest.left.has(o) { turns.rivals.has(o) and not turns.multicast.has(o) }

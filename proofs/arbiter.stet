@@ -174,20 +174,57 @@ spec fn Sharers.lists(self, round: Round, other: Port) -> Bool {
   @others.has(other) and @output == round.choice[round.source[other]]
 }
 
-// The output's cell may take its input's turn, if it's older. `in_turn` is the round before any
-// input put off a turn.
-spec fn contends(in_turn: Round, requests: Requests, turns: Turns, output: Port) -> Bool {
-  input = in_turn.source[output]
+// The output is a rival with a unicast cell, and the packet that its input has chosen is for it
+// too.
+spec fn contends(round: Round, requests: Requests, turns: Turns, output: Port) -> Bool {
+  input = round.source[output]
   turns.rivals.has(output)
     and requests.has(input, output)
-    and (turns.multicast.has(output)
-      or requests.heads[input][in_turn.choice[input]].group.has(output))
+    and not turns.multicast.has(output)
+    and requests.heads[input][round.choice[input]].group.has(output)
+}
+
+spec fn Arbiter.may_defer(self, is_first_round: Bool, input: Port) -> Bool {
+  not is_first_round or @deferrals[input] < max_deferrals
+}
+
+// Each input has kept its choice, or changed it to one of `contenders` that has an older cell.
+spec fn yields_only_to(
+  before: Round,
+  after: Round,
+  requests: Requests,
+  contenders: PortSet,
+) -> Bool {
+  every input: Port {
+    chosen = after.choice[input]
+    chosen == before.choice[input]
+      or (contenders.has(chosen) and has_older_cell(requests, input, chosen, before.choice[input]))
+  }
+}
+
+// `in_turn` is the round before any input put off a turn.
+spec fn Arbiter.has_favored_older_cells(
+  self,
+  in_turn: Round,
+  requests: Requests,
+  open: PortSet,
+  is_first_round: Bool,
+  input: Port,
+) -> Bool {
+  first = in_turn.choice[input]
+  chosen = @round.choice[input]
+  if requests.multicast[input].has(first) and @may_defer(is_first_round, input) {
+    (chosen == first or has_older_cell(requests, input, chosen, first))
+      and any oldest: Port { clears_way_for(@round, requests, open, input, oldest) }
+  } else {
+    chosen == first
+  }
 }
 
 // The input that an output granted has chosen a cell at least as old, if it may still give way.
 spec fn Arbiter.has_weighed(self, requests: Requests, is_first_round: Bool, output: Port) -> Bool {
   input = @round.source[output]
-  if not is_first_round or @deferrals[input] < max_deferrals {
+  if @may_defer(is_first_round, input) {
     not has_older_cell(requests, input, output, @round.choice[input])
   }
 }
@@ -196,7 +233,7 @@ spec fn Arbiter.has_weighed(self, requests: Requests, is_first_round: Bool, outp
 spec fn Arbiter.defers_only(self, in_turn: Round, deferred: PortSet, is_first_round: Bool) -> Bool {
   every input: Port {
     if deferred.has(input) {
-      not is_first_round or @deferrals[input] < max_deferrals
+      @may_defer(is_first_round, input)
     } else {
       @round.choice[input] == in_turn.choice[input]
     }

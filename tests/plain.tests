@@ -151,14 +151,8 @@ fn PlainSwitch.run_round(edit self, edit sources: [Int?], is_first: Bool) -> Boo
     granting = @in_turn(@accept_priority[input]).filter(output => grants[output] == input)
     in_turn = granting.first() else continue
     cells = granting.map(output => @queues[input][output][0])
-    oldest = cells
-      .filter(cell => cell.is_multicast() or cells[0].outputs.has_all(cell.outputs))
-      .min_by(cell => (cell.packet, cell.index))
-    var offer = cells[0]
-    if oldest is some(older) and offer.is_multicast() and (not is_first or @deferrals[input] < 3) {
-      offer = older
-    }
-
+    may_give_way = cells[0].is_multicast() and (not is_first or @deferrals[input] < 7)
+    offer = if may_give_way { give_way(cells) } else { cells[0] }
     if is_first and offer == cells[0] {
       @accept_priority[input] = (in_turn + 1) % @ports
       @deferrals[input] = 0
@@ -174,6 +168,18 @@ fn PlainSwitch.run_round(edit self, edit sources: [Int?], is_first: Bool) -> Boo
   }
 
   grants.any(grant => grant is not none)
+}
+
+// What an input offers when the first of the cells granted to it is multicast.
+fn give_way(granted: [Cell]) -> Cell {
+  multicast = oldest(granted.filter(cell => cell.is_multicast()))
+  unicast =
+    granted.filter(cell => not cell.is_multicast() and multicast.outputs.has_all(cell.outputs))
+  oldest(unicast + [multicast])
+}
+
+fn oldest(cells: [Cell]) -> Cell {
+  cells.min_by(cell => (cell.packet, cell.index)) else panic("there are no cells")
 }
 
 fn PlainSwitch.requests(self, input: Int, output: Int, sources: [Int?]) -> Bool {
