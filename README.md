@@ -37,7 +37,8 @@ A call that names a port that the switch lacks, or no outputs, fails and changes
 
 - **Cells.** A last cell that isn't full takes a whole tick, and so does an empty packet. Cells are slices of their packet, and cross in order, so the bytes are put together where they are and handed over with the last cell.
 - **Waits.** A delivery's `wait` is the ticks since it was sent in which none of its cells crossed to that output. A packet alone in the switch waits 0, and any packet takes `wait + cells` ticks in all.
-- **Multicast.** The cell that an input offers goes to all the outputs that grant it and need that cell next. The others get it in later installments, so a quiet output can run ahead of a crowded one. NOTES.md says how an input chooses. Each extra installment costs the input a tick, so an input near full load can fall behind. For example, on 8 ports, with half of an input's one-cell packets for every output and a rival cell in 5% of ticks, the mean wait is under 1 at 90% load, but keeps growing at 95%.
+- **Multicast.** The cell that an input offers goes to all the outputs that grant it and need that cell next. The others get it in later installments, so a quiet output can run ahead of a crowded one. NOTES.md says how an input chooses.
+- **Catching up.** An input has no rival in a tick if no other input holds a cell for an output that it holds one for. In any eight ticks in a row in which it holds cells and has no rival, at least seven of its cells reach the last of their outputs, whatever the limit on rounds. So an input with no rival catches up at any load below 87.5%. Its load is the cells that it's sent per tick, counting a multicast cell once.
 
 ## Finite buffers
 ```stet
@@ -112,6 +113,7 @@ These are proved of the code that really runs, for every switch and any series o
 - **Places.** An input's places in use are exactly the different cells that it still has to send, and never more than its buffer's size.
 - **Changing the buffer.** A change succeeds just when the switch has a buffer, and every input's places in use fit in the new size. It then changes the buffer and nothing else, and sending and `would_drop` both go by the new one. A change that fails, or is to the same buffer, leaves the switch exactly as it was.
 - **No queue waits forever.** Whatever else is sent, the cell at the front of a queue crosses within 2,097,152 ticks, which is 8 × 64³. That bound is loose, and only rules out starving. It doesn't say that the switch keeps up with its traffic, so queues and waits can still grow without limit.
+- **Seven cells in eight ticks.** In any eight ticks in a row in which an input holds cells and has no rival, at least seven of its cells reach the last of their outputs, whatever the limit on rounds. Nothing is proved of its pace while it has a rival, beyond the rules above.
 - **A delivery's times.** Its `sent_at` is the switch's `now` when it was sent, and `wait + cells` is the ticks since. `cells` is the fewest that hold it, and at least one (queue.stet).
 - **The queues' lengths.** `queued_cells` and `is_empty` agree with what the queues hold, and an input has a request for an output just when it holds a cell for it.
 - **The rounds end.** A tick always ends, and pairing the ports never panics (arbiter.stet). The `rounds` that a tick reports is within its limit. That the pairing really stops at the limit, and no sooner, is only tested.
@@ -122,7 +124,7 @@ Apart from pairing the ports, the proofs are about calls that return, and don't 
 
 ## What's only tested
 - That a tick makes exactly the pairs that iSLIP and the rules in NOTES.md would, and that `rounds` is exactly how many that took.
-- That queues are served far sooner than the proved bound, and that a split multicast stream comes together again, alone or mixed with unicast packets at up to 80% load. The tests use one-cell packets and brief rivals, and REVIEWS.md has streams at that load that never catch up.
+- That queues are served far sooner than the proved bound, and how short the waits are while a split multicast stream catches up.
 - The statistics: that `waits` records each delivery's wait, and its count, mean, longest, percentiles and histogram.
 - A buffer's counts and peaks, and what clearing them does. Also that a factor is refused unless it's a power of two from 1/64 to 64, and that a buffer that drops nothing gives the same run as none.
 - That `queued_cells`, `is_empty`, `mean`, `longest`, `would_drop` and a buffer's figures stay cheap in a long run.

@@ -69,6 +69,49 @@ spec fn Arbiter.refusals_left(self, input: Port, output: Port) -> Int {
 // For how many more ticks an input is sure to finish a cell, if it has no rival.
 pub spec fn Arbiter.sure_ticks(self, input: Port) -> Int { max_deferrals - @deferrals[input] }
 
+// Each input with no rival has sent a cell to one of `paired`. While it has sure ticks, that cell
+// leaves no output behind, and when it has none, it gets them all back.
+pub spec fn Arbiter.has_kept_pace(
+  self,
+  before: Arbiter,
+  requests: Requests,
+  paired: PortSet,
+) -> Bool {
+  opaque
+
+  every input: Port {
+    if requests.is_unrivaled(input) {
+      any chosen: Port {
+        requests.has(input, chosen)
+          and paired.has(chosen)
+          and if before.sure_ticks(input) > 0 {
+            @sure_ticks(input) >= before.sure_ticks(input) - 1
+              and leaves_none_behind(requests, paired, input, chosen)
+          } else {
+            @sure_ticks(input) == max_deferrals
+          }
+      }
+    }
+  }
+}
+
+// Each output that needs the same cell next as `chosen` is paired, and none of that packet's
+// outputs has an older cell to take first.
+pub spec fn leaves_none_behind(
+  requests: Requests,
+  paired: PortSet,
+  input: Port,
+  chosen: Port,
+) -> Bool {
+  group = requests.group(input, chosen) else return true
+  every other: Port {
+    (if requests.same_cell(input, chosen, other) { paired.has(other) })
+      and if group.has(other) and requests.has(input, other) {
+        not has_older_cell(requests, input, other, chosen)
+      }
+  }
+}
+
 // An output's priority moves past its favorite input if they're paired. Otherwise it stays, and
 // that input comes nearer to accepting it.
 pub spec fn Arbiter.has_taken_turns(
@@ -198,6 +241,7 @@ pub simd fn Arbiter.match_ports(edit self, requests: Requests, rounds: Rounds) -
   }
 
   claim @has_taken_turns(old self, requests, result)
+  claim @has_kept_pace(old self, requests, result.outputs)
 
   // Each round adds a pair, so the rounds end. There's at least one if anything is requested.
   claim terminates
@@ -233,6 +277,7 @@ pub simd fn Arbiter.match_ports(edit self, requests: Requests, rounds: Rounds) -
     }
 
     invariant if count > 0 { first.ends_first_round(start, requests, first_paired) }
+    invariant if count > 0 { first.has_kept_pace(start, requests, first_paired) }
     decreases max_ports - count
 
     @run_round(requests, count == 0, open, edit outputs, edit idle_inputs)
@@ -249,6 +294,7 @@ pub simd fn Arbiter.match_ports(edit self, requests: Requests, rounds: Rounds) -
   proof sound_matching(self, requests, idle_inputs, matching)
   proof if count > 0 {
     later_rounds_are_fair(start, first, self, requests, first_paired, matching)
+    later_rounds_keep_pace(start, first, self, requests, first_paired, outputs)
   }
 
   matching
@@ -278,6 +324,7 @@ inline fn Arbiter.run_round(
   claim overlooks_nothing(requests, outputs, idle_inputs, open.without(outputs))
   claim outputs.size() > (old outputs).size()
   claim if is_first_round { @ends_first_round(old self, requests, outputs) }
+  claim if is_first_round { @has_kept_pace(old self, requests, outputs) }
   claim if not is_first_round { @keeps_first_round(old self, old outputs, outputs) }
 
   var turns = @round.take_turns(open, @priorities, requests.multicast)
@@ -301,6 +348,7 @@ inline fn Arbiter.run_round(
   if is_first_round {
     @move_priorities(outputs, turns.inputs, deferred)
     proof first_round_is_fair(old self, in_turn, self, requests, turns, deferred, joined)
+    proof first_round_keeps_pace(old self, in_turn, self, requests, turns, deferred, joined)
   }
 }
 
@@ -347,7 +395,14 @@ inline fn Arbiter.favor_older_cells(
   claim @defers_only(old @round, result, is_first_round)
   claim every input: Port {
     if turns.inputs.has(input) {
-      @has_favored_older_cells(old @round, requests, open, is_first_round, input)
+      favors_older_cells(
+        old @round,
+        @round,
+        requests,
+        open,
+        @may_defer(is_first_round, input),
+        input,
+      )
     }
   }
 

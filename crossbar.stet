@@ -6,10 +6,12 @@
 
 pub module
 
-part proofs/crossbar, proofs/places
+part proofs/crossbar, proofs/pace, proofs/places
 
 import ./admission { Verdict, lists_drops }
-import ./arbiter { Arbiter, Matching, newcomers_keep_countdown, turn_comes_nearer }
+import ./arbiter {
+  Arbiter, Matching, leaves_none_behind, newcomers_keep_countdown, turn_comes_nearer,
+}
 import ./ledger { Ledger }
 import ./places { has_yet_to_take, inputs_freeing, is_needed_later, tells_if_freed }
 import ./port_set { Port, PortSet, max_ports, no_ports }
@@ -147,11 +149,12 @@ pub type Switch {
   // Packets wait in the order that they were sent.
   claim every input: Port, output: Port { is_in_order(@queued(input, output), @packets_sent) }
   claim @packets_sent >= 0
+  // The copies of a packet are in the queues of its own outputs, until those have moved past it.
+  claim every input: Port { all_copies_agree(@queues, input) }
   // An input's places in use are the cells that it still has to send, and fit in its buffer.
   claim if @buffer is some(buffer) {
     every input: Port {
       @ledger.occupancy[input].used == @cells_to_send(input) <= buffer.size
-        and all_copies_agree(@queues, input)
     }
   }
   claim if @buffer is none {
@@ -241,20 +244,28 @@ spec fn Switch.keeps_countdowns(self, before: Switch) -> Bool {
   }
 }
 
-// An input holds cells, and no other input holds one for any of their outputs.
-spec fn Switch.is_unrivaled(self, input: Port) -> Bool {
-  (any output: Port { @queued(input, output).size > 0 }) and every other: Port, output: Port {
-    other == input or @queued(input, output).size == 0 or @queued(other, output).size == 0
-  }
+// In a tick that left an input with `cells_left`, one of its cells reached the last of its outputs,
+// or else the input missed. It misses only when it has no sure ticks, and then has seven again.
+spec fn keeps_pace(before: Switch, after: Arbiter, cells_left: Int, input: Port) -> Bool {
+  finished = before.cells_to_send(input) - cells_left
+  had = before.arbiter.sure_ticks(input)
+  has = after.sure_ticks(input)
+  (finished == 1 and has >= had - 1) or (finished == 0 and had <= 0 and has >= 7)
 }
 
-// In a tick, a cell has reached the last of its outputs, or else the input has missed. It misses
-// only when it has no sure ticks left, and then has seven again.
-spec fn Switch.keeps_pace(self, before: Switch, input: Port) -> Bool {
-  finished = before.cells_to_send(input) - @cells_to_send(input)
-  had = before.arbiter.sure_ticks(input)
-  has = @arbiter.sure_ticks(input)
-  (finished == 1 and has >= had - 1) or (finished == 0 and had <= 0 and has >= 7)
+// Eight ticks in a row that each keep pace finish at least seven cells. `starts` and `ends` are the
+// switch on either side of each. Other calls may come between, since they leave the arbiter alone.
+internal proof fn finishes_seven_in_eight(starts: [Switch], ends: [Switch], input: Port) {
+  require starts.size == 8 and ends.size == 8
+  require every k in 1..8 { starts[k].arbiter == ends[k - 1].arbiter }
+  require every k in 0..8 {
+    keeps_pace(starts[k], ends[k].arbiter, ends[k].cells_to_send(input), input)
+  }
+
+  claim range_list(0, 8).sum(k => starts[k].cells_to_send(input) - ends[k].cells_to_send(input))
+    >= 7
+
+  misses_once_at_most(starts, ends, input, 8)
 }
 
 spec fn mirrors(requests: Requests, queues: Queues, input: Port, output: Port) -> Bool {
@@ -325,7 +336,9 @@ pub inline fn Switch.send(edit self, input: Int, output: Int, bytes: [u8]) -> ig
   if @buffer is not none { return @offer(from, PortSet.only(to), bytes) }
 
   packet = @next_packet(bytes.size, :unicast(bytes))
+  spec sent = packet
   push(edit @queues, edit @requests, from, to, packet)
+  proof send_takes_places(old self, @queues, @requests, from, PortSet.only(to), sent)
   @packets_sent += 1
   proof longer_queues_keep_countdowns(old self, self)
   @packets_sent - 1
@@ -621,7 +634,9 @@ pub fn Switch.tick(edit self) -> ignorable Tick {
 
   // An input with no rival finishes a cell in at least seven ticks of any eight.
   claim every input: Port {
-    if before.is_unrivaled(input) { @keeps_pace(before, input) }
+    if before.requests.is_unrivaled(input) {
+      keeps_pace(before, @arbiter, @cells_to_send(input), input)
+    }
   }
 
   // A tick ends, and moves a cell if there's one to move.
@@ -648,10 +663,21 @@ pub fn Switch.tick(edit self) -> ignorable Tick {
       moves_one_queue(before, advanced, @queues, @requests, tick, matching, finished, input, output)
     }
 
+    prove every input: Port { all_copies_agree(@queues, input) } by {
+      tick_keeps_agreeing(before, @queues, @requests, tick, matching, input)
+    }
+
+    prove every input: Port {
+      if before.requests.is_unrivaled(input) {
+        keeps_pace(before, @arbiter, cells_held(@queues, @requests, input, @packets_sent), input)
+      }
+    } by {
+      tick_keeps_pace(before, @arbiter, @queues, @requests, tick, matching, input)
+    }
+
     if @buffer is not none {
       prove every input: Port {
         @ledger.occupancy[input].used == cells_held(@queues, @requests, input, @packets_sent)
-          and all_copies_agree(@queues, input)
       } by {
         is_freed = @ledger.occupancy[input].used < before.ledger.occupancy[input].used
         tick_frees_places(before, @queues, @requests, tick, matching, is_freed, input)

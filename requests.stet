@@ -67,6 +67,13 @@ pub spec fn Requests.group(self, input: Port, output: Port) -> PortSet? {
   if @multicast[input].has(output) { @heads[input][output].group } else { none }
 }
 
+// An input holds cells, and no other input holds one for any of their outputs.
+pub spec fn Requests.is_unrivaled(self, input: Port) -> Bool {
+  (any output: Port { @has(input, output) }) and every other: Port, output: Port {
+    if @has(input, output) and @has(other, output) { other == input }
+  }
+}
+
 // Whether both say the same about one queue.
 pub spec fn Requests.agrees_at(self, other: Requests, input: Port, output: Port) -> Bool {
   @has(input, output) == other.has(input, output)

@@ -203,19 +203,19 @@ spec fn yields_only_to(
 }
 
 // `in_turn` is the round before any input put off a turn.
-spec fn Arbiter.has_favored_older_cells(
-  self,
+spec fn favors_older_cells(
   in_turn: Round,
+  after: Round,
   requests: Requests,
   open: PortSet,
-  is_first_round: Bool,
+  may_defer: Bool,
   input: Port,
 ) -> Bool {
   first = in_turn.choice[input]
-  chosen = @round.choice[input]
-  if requests.multicast[input].has(first) and @may_defer(is_first_round, input) {
+  chosen = after.choice[input]
+  if requests.multicast[input].has(first) and may_defer {
     (chosen == first or has_older_cell(requests, input, chosen, first))
-      and any oldest: Port { clears_way_for(@round, requests, open, input, oldest) }
+      and any oldest: Port { clears_way_for(after, requests, open, input, oldest) }
   } else {
     chosen == first
   }
@@ -388,6 +388,89 @@ proof fn later_rounds_are_fair(
   }
 
   claim end.has_taken_turns(start, requests, matching)
+}
+
+// An input with no rival is granted by every output that it holds a cell for. So when it gives way,
+// it sees all that could hold up its oldest multicast cell.
+proof fn first_round_keeps_pace(
+  start: Arbiter,
+  in_turn: Round,
+  after: Arbiter,
+  requests: Requests,
+  turns: Turns,
+  deferred: PortSet,
+  joined: PortSet,
+) {
+  spec open = requests.wanted
+  spec paired = turns.picked.union(joined)
+
+  require after.round.picks_one_each(open, turns)
+  require every input: Port {
+    if deferred.has(input) { start.deferrals[input] < max_deferrals }
+  }
+
+  require every output: Port {
+    input = after.round.source[output]
+    if open.has(output) {
+      requests.has(input, output)
+        and turns.multicast.has(output) == requests.multicast[input].has(output)
+    }
+  }
+
+  require every input: Port {
+    if turns.inputs.has(input) {
+      favors_older_cells(in_turn, after.round, requests, open, start.may_defer(true, input), input)
+    }
+  }
+
+  require every output: Port {
+    if may_join(requests, after.round, turns, open.without(turns.picked), output) {
+      joined.has(output)
+    }
+  }
+
+  require after.has_moved_priorities(start, paired, turns.inputs, deferred)
+
+  claim after.has_kept_pace(start, requests, paired)
+
+  prove every input: Port {
+    chosen = after.round.choice[input]
+    if requests.is_unrivaled(input) {
+      turns.inputs.has(input)
+        and requests.has(input, chosen)
+        and paired.has(chosen)
+        and if start.sure_ticks(input) > 0 { leaves_none_behind(requests, paired, input, chosen) }
+    }
+  } by {
+    if requests.is_unrivaled(input) {
+      prove every output: Port {
+        if requests.has(input, output) { open.has(output) and after.round.source[output] == input }
+      }
+
+      prove turns.inputs.has(input)
+      prove open.has(after.round.choice[input])
+        and after.round.source[after.round.choice[input]] == input
+    }
+  }
+}
+
+proof fn later_rounds_keep_pace(
+  start: Arbiter,
+  first: Arbiter,
+  end: Arbiter,
+  requests: Requests,
+  first_paired: PortSet,
+  paired: PortSet,
+) {
+  require first.has_kept_pace(start, requests, first_paired)
+  require end.keeps_first_round(first, first_paired, paired)
+  claim end.has_kept_pace(start, requests, paired)
+
+  prove every input: Port, chosen: Port {
+    if leaves_none_behind(requests, first_paired, input, chosen) {
+      leaves_none_behind(requests, paired, input, chosen)
+    }
+  }
 }
 
 // A tick that passes a request over brings its turn nearer. `later` is the requests after that

@@ -140,12 +140,10 @@ proof fn send_takes_places(
   }
 
   claim every input: Port {
-    if before.buffer is not none {
-      all_copies_agree(queues, input)
-        and cells_held(queues, requests, input, packet.id + 1)
-          == before.cells_to_send(input)
-            + if input == from and not accepted.is_empty() { packet.cells } else { 0 }
-    }
+    all_copies_agree(queues, input)
+      and cells_held(queues, requests, input, packet.id + 1)
+        == before.cells_to_send(input)
+          + if input == from and not accepted.is_empty() { packet.cells } else { 0 }
   } by {
     send_takes_places_at(before, queues, requests, from, accepted, packet, input)
   }
@@ -408,6 +406,34 @@ proof fn idle_input_holds(
   }
 }
 
+proof fn tick_keeps_agreeing(
+  before: Switch,
+  queues: Queues,
+  requests: Requests,
+  tick: Tick,
+  matching: Matching,
+  input: Port,
+) {
+  require has_ticked(before, queues, requests, tick, matching, input)
+  claim all_copies_agree(queues, input)
+
+  prove all_copies_agree(before.queues, input)
+  prove every a: Port, b: Port {
+    a == b or copies_agree(queues.packets(input, a), queues.packets(input, b), b)
+  } by {
+    if a != b {
+      pop_keeps_agreeing(
+        before.queued(input, a),
+        before.queued(input, b),
+        b,
+        before.packets_sent,
+        tick.delivers(input, a),
+        tick.delivers(input, b),
+      )
+    }
+  }
+}
+
 proof fn tick_frees_places(
   before: Switch,
   queues: Queues,
@@ -426,24 +452,8 @@ proof fn tick_frees_places(
   }
 
   require tells_if_freed(before.requests, matching, input, is_freed)
-  claim all_copies_agree(queues, input)
   claim cells_held(queues, requests, input, before.packets_sent)
     == before.cells_to_send(input) - Int(is_freed)
-
-  prove every a: Port, b: Port {
-    a == b or copies_agree(queues.packets(input, a), queues.packets(input, b), b)
-  } by {
-    if a != b {
-      pop_keeps_agreeing(
-        before.queued(input, a),
-        before.queued(input, b),
-        b,
-        before.packets_sent,
-        tick.delivers(input, a),
-        tick.delivers(input, b),
-      )
-    }
-  }
 
   if not matching.uses_input(input) {
     idle_input_holds(before, queues, requests, tick, matching, input)
