@@ -953,12 +953,7 @@ inline fn Switch.output_ports(self, outputs: [Int]) -> PortSet {
   }
 
   var ports = no_ports
-  for at, output in outputs {
-    invariant every k in 0..at { 0 <= outputs[k] < @ports }
-    invariant every o: Port { ports.has(o) == outputs[..at].has(o) }
-
-    ports.add(@output_port(output))
-  }
+  for output in outputs { ports.add(@output_port(output)) }
 
   prove if outputs.size > 0 { ports.has(outputs[0]) }
   if ports.is_empty() { fail Problem.no_outputs }

@@ -19,9 +19,6 @@ proof fn takes_last_installment(
     prove all_copies_agree(before.queues, input)
     prove mirrors(before.requests, before.queues, input, chosen)
     prove mirrors(before.requests, before.queues, input, other)
-    prove copies_agree(before.queued(input, other), before.queued(input, chosen), chosen)
-    prove before.queued(input, other)[0].id == before.queued(input, chosen)[0].id
-    prove before.requests.same_cell(input, chosen, other)
   }
 }
 
@@ -53,7 +50,6 @@ proof fn tick_keeps_pace(
           and not leaves_none_behind(before.requests, matching.outputs, input, chosen))
     }
   } by {
-    prove matching.pairs_up(input, chosen)
     paired_input_holds(before, queues, requests, tick, matching, input, chosen)
     if leaves_none_behind(before.requests, matching.outputs, input, chosen) {
       prove every other: Port {
