@@ -5,7 +5,7 @@
 
 ## Rules that must always hold
 1. In a tick, each output takes at most one cell, and each input offers at most one.
-2. When rounds run to completion, no idle input holds a cell for an idle output. So a crowded output never blocks cells that are queued for the others.
+2. When rounds run to completion, no idle input holds a cell for an idle output. That's all that's promised beside a crowded output: each installment of a multicast cell takes one of the input's ticks, which its other outputs then lack.
 3. Packets from one input to one output arrive in the order they were sent, whether they're for one output or for several.
 4. Every copy of a packet is either reported as dropped when it's sent, or reaches its output exactly once, with the bytes that were sent. A dropped copy never crosses, and a packet reaches no other output. A switch without a buffer drops nothing.
 5. No queue waits forever, however much other traffic there is.

@@ -1,5 +1,5 @@
 # crossbar
-A simulated crossbar switch of up to 64 ports, as a Stet package. Each input keeps a queue for every output, so a crowded output doesn't block traffic for the others. Packets are cut into equal cells and reassembled at the output. Every tick pairs inputs with outputs by rounds of request, grant and accept, with rotating priorities. For packets with one output, that's McKeown's iSLIP. An input can have a finite buffer, which drops what it has no room for. The same calls always give the same run.
+A simulated crossbar switch of up to 64 ports, as a Stet package. Each input keeps a queue for every output, so when rounds run to completion, a crowded output never leaves an input idle while it holds a cell for an idle output. Packets are cut into equal cells and reassembled at the output. Every tick pairs inputs with outputs by rounds of request, grant and accept, with rotating priorities. For packets with one output, that's McKeown's iSLIP. An input can have a finite buffer, which drops what it has no room for. The same calls always give the same run.
 
 ## Using it
 In your project, run `stet add PATH/TO/THIS/FOLDER net/crossbar`, and then:
@@ -37,8 +37,18 @@ A call that names a port that the switch lacks, or no outputs, fails and changes
 
 - **Cells.** A last cell that isn't full takes a whole tick, and so does an empty packet. Cells are slices of their packet, and cross in order, so the bytes are put together where they are and handed over with the last cell.
 - **Waits.** A delivery's `wait` is the ticks since it was sent in which none of its cells crossed to that output. A packet alone in the switch waits 0, and any packet takes `wait + cells` ticks in all.
-- **Multicast.** The cell that an input offers goes to all the outputs that grant it and need that cell next. The others get it in later installments, so a quiet output can run ahead of a crowded one. NOTES.md says how an input chooses.
+- **Multicast.** The cell that an input offers goes to all the outputs that grant it and need that cell next. The others get it in later installments. Each installment takes one of the input's ticks, which its other outputs then lack, so see [Falling behind](#falling-behind). NOTES.md says how an input chooses.
 - **Catching up.** An input has no rival in a tick if no other input holds a cell for an output that it holds one for. In any eight ticks in a row in which it holds cells and has no rival, at least seven of its cells reach the last of their outputs, whatever the limit on rounds. So an input with no rival catches up at any load below 87.5%. Its load is the cells that it's sent per tick, counting a multicast cell once.
+
+## Falling behind
+While an input has rivals, its multicast cells may take several installments each, and it can run out of ticks.
+
+### A crowded output can slow a stream's quiet ones
+On 2 ports, input 0 sends a one-cell packet to both outputs in three ticks of every five, and input 1 sends one to output 0 in every other tick. So output 0 is offered 110%, and output 1 only 60%. Yet output 1 keeps to the pace at which output 0 takes the stream, and its waits grow without end. After 60,000 ticks, input 0's queues hold 6,000 and 5,999 cells, and the longest wait at output 1 is 10,000.
+
+With a buffer, output 1 drops copies under every sharing rule. With 512 places, it drops 5,489 of its 36,000 under `:free`, 5,635 under `:fixed(256)` and 5,689 under `:dynamic(1.0)`.
+
+The input can't tell this from an output that's only busy for a while, and there the stream recovers only because the quiet output waits for the other.
 
 ## Finite buffers
 ```stet

@@ -1,8 +1,9 @@
 // A simulated crossbar switch of up to 64 ports.
 //
-// Each input keeps a queue for every output, so a crowded output doesn't hold up the traffic for
-// the others. Packets cross a cell at a time, and each tick pairs inputs with outputs by rounds of
-// request, grant and accept, with rotating priorities (iSLIP).
+// Each input keeps a queue for every output, so when rounds run to completion, a crowded output
+// never leaves it idle while it holds a cell for an idle one. Packets cross a cell at a time, and
+// each tick pairs inputs with outputs by rounds of request, grant and accept, with rotating
+// priorities (iSLIP).
 
 pub module
 

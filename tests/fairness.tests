@@ -29,7 +29,7 @@ test "an output that's ahead isn't held up until the others have caught up" {
   }
 }
 
-test "a crowded output doesn't slow a multicast stream's other output" {
+test "an output that seldom grants a multicast stream costs its other output only those ticks" {
   rounds: Rounds = each(:at_most(1), :to_completion)
   var switch = Switch.new(16, rounds: rounds)
   for _ in 0..160 {
