@@ -50,6 +50,22 @@ With a buffer, output 1 drops copies under every sharing rule. With 512 places, 
 
 The input can't tell this from an output that's only busy for a while, and there the stream recovers only because the quiet output waits for the other.
 
+### The limit can be far below full load
+On 64 ports, input 0 broadcasts one-cell packets at a steady gap, and each other input spreads one-cell unicast packets evenly over the outputs, at random. No port is offered more than it can carry, yet in each of these runs the broadcast's waits keep growing:
+
+| The broadcast's load | Each other input's | Rounds |
+|-|-|-|
+| 50% | 5% | to completion |
+| 20% | 50% | to completion |
+| 5% | 90% | to completion |
+| 10% | 50% | at most 1 |
+| 2% | 90% | at most 1 |
+
+These are examples, and a lower load isn't sure to be safe.
+
+### Seeing that a run isn't keeping up
+Cut the run into long stretches of equal length. After each, read `waits.longest()`, add up each input's `queued_cells`, and call `reset_waits()`. If the switch is keeping up, those figures level off, and if it isn't, they rise from one stretch to the next. Don't go by the whole switch's mean alone, since it counts only what has arrived, and other flows can hide a slow one. A buffer limits the queues and the waits, so there look for drops that keep coming, in `counts` or `total_counts()`.
+
 ## Finite buffers
 ```stet
 import net/crossbar { Buffer, Switch }
@@ -135,6 +151,7 @@ Apart from pairing the ports, the proofs are about calls that return, and don't 
 ## What's only tested
 - That a tick makes exactly the pairs that iSLIP and the rules in NOTES.md would, and that `rounds` is exactly how many that took.
 - That queues are served far sooner than the proved bound, and how short the waits are while a split multicast stream catches up.
+- The examples under Falling behind.
 - The statistics: that `waits` records each delivery's wait, and its count, mean, longest, percentiles and histogram.
 - A buffer's counts and peaks, and what clearing them does. Also that a factor is refused unless it's a power of two from 1/64 to 64, and that a buffer that drops nothing gives the same run as none.
 - That `queued_cells`, `is_empty`, `mean`, `longest`, `would_drop` and a buffer's figures stay cheap in a long run.
