@@ -1,7 +1,7 @@
 # Notes
 
 ## Open questions about the spec
-- Should a buffer be able to shrink below the places that an input is using? The ticket allows "any size" and doesn't cover this case. Keeping the cells would break rule 8, and throwing some away would break rule 4. So that change fails, and the caller can try again once the input has drained.
+None.
 
 ## Rules that must always hold
 1. In a tick, each output takes at most one cell, and each input offers at most one.
@@ -28,5 +28,5 @@
 - An input that has accepted a multicast cell goes on requesting, in that tick's later rounds, the free outputs that need the same cell next.
 - The drops that a caller can read are those of the last packet that got a number. A tick, a question, a call that fails and clearing the counts all leave them as they are.
 - A switch without a buffer has no places or counts to give, and answers none, not 0. Clearing its counts does nothing.
-- A change of buffer fails just if the switch has no buffer, or an input is using more places than the new size. That failure names the input that's using the most, or the lowest-numbered of those that tie, and how many it's using.
+- A change of buffer fails just if the switch has no buffer, or an input is using more places than the new size, since accepted cells are never thrown away. That failure names the input that's using the most, or the lowest-numbered of those that tie, and how many it's using.
 - A switch's buffer can be changed, but not taken away.

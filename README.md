@@ -116,7 +116,21 @@ A change that can't be made changes nothing, and fails with a `BufferProblem`:
 | Failure | When |
 |-|-|
 | `:no_buffer` | The switch was made without a buffer. |
-| `:too_small(input, used)` | An input is using more places than the new size, since accepted cells are never thrown away. It names the fullest input, so `used` is the smallest size that would do now. Change to that, or let the switch drain and try again. |
+| `:too_small(input, used)` | An input is using more places than the new size, since accepted cells are never thrown away. It names the fullest input, so `used` is the smallest size that would do now. |
+
+A buffer that's kept full can't shrink, however often you try, until you hold back traffic or tighten the sharing rule. Say that on 2 ports with 512 places under `:free`, both inputs have sent a cell to output 0 before each of 2,000 ticks. A change to 256 is refused, but a cap at the same size drains the queues while the traffic goes on:
+
+```stet
+smaller = Buffer { size: 256, sharing: :free }
+switch.change_buffer(Buffer { size: 512, sharing: :fixed(256) })
+while switch.buffer != smaller {
+  for input in 0..2 { switch.send(input, 0, "cell") }
+  switch.tick()
+  switch.change_buffer(smaller) catch :too_small(_, _) {}
+}
+```
+
+That ends when the clock is 2,511, and what the cap turns away until then is dropped as `:over_limit`. A cap is for each queue, so if an input feeds several, choose one at which they all fit in the new size together.
 
 ## Experiments
 demo/main.stet has four experiments to start from, and the last compares the sharing rules beside a crowded output. Build it with `stet build demo/main.stet -o tmp/demo`, and run `tmp/demo`. The benchmarks in bench/ are built the same way.

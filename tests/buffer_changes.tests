@@ -96,6 +96,35 @@ test "a buffer that's too small is refused for the first of the fullest inputs" 
   expect switch.change_buffer(free(each(1, 6))) fails :too_small(1, 7)
 }
 
+fn overload_for_a_tick(edit switch: Switch) {
+  for input in 0..2 { switch.send(input, 0, cells(1)) }
+  switch.tick()
+}
+
+test "a buffer that's kept full can't shrink, even by way of the size that a refusal names" {
+  var switch = buffered(2, 512, :free)
+  for _ in 0..2000 { overload_for_a_tick(edit switch) }
+  for _ in 0..2000 {
+    expect switch.change_buffer(free(256)) fails :too_small(_, 512)
+    switch.change_buffer(free(512))
+    overload_for_a_tick(edit switch)
+  }
+}
+
+test "a buffer that's kept full can shrink once a tighter sharing rule has drained it" {
+  var switch = buffered(2, 512, :free)
+  for _ in 0..2000 { overload_for_a_tick(edit switch) }
+  expect switch.change_buffer(free(256)) fails :too_small(0, 512)
+
+  switch.change_buffer(Buffer { size: 512, sharing: :fixed(256) })
+  while switch.buffer != free(256) and switch.now < 10_000 {
+    overload_for_a_tick(edit switch)
+    switch.change_buffer(free(256)) catch :too_small(_, _) {}
+  }
+
+  expect switch.now == 2511
+}
+
 test "a buffer can go from the smallest size to the largest, and back" {
   var switch = buffered(1, 1, :free)
   sharing: Sharing = each(:free, :fixed(Int.max_value()), :dynamic(64.0))
