@@ -171,4 +171,4 @@ Apart from pairing the ports, the proofs are about calls that return, and don't 
 - That `queued_cells`, `is_empty`, `mean`, `longest`, `would_drop` and a buffer's figures stay cheap in a long run.
 - That ordinary use doesn't panic, that a refusal names the right problem, and that the queues reuse their memory.
 
-The tests in tests/ run generated and heavy traffic, and check each tick against the rules and against a plain switch that uses no masks. test/full_size.stet runs large packets and deep queues through 64 ports, feeds them as they drain, and overloads and shrinks large buffers.
+The tests in tests/ run generated and heavy traffic, and check each tick against the rules and against a plain switch that uses no masks. test/full_size.stet runs large packets and deep queues through 64 ports, feeds them as they drain, overloads and shrinks large buffers, and checks a lone input's pace through a million cells.

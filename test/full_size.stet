@@ -1,5 +1,5 @@
 // Sends very large packets and very long queues through 64 ports, and checks all that arrives.
-import crossbar { Buffer, Sharing, Switch }
+import crossbar { Buffer, Rounds, Sharing, Switch }
 import random
 
 const ports = 64
@@ -142,6 +142,29 @@ fn shrink_large_buffers_as_they_drain() {
   if arrived != size * ports { panic("a packet was lost") }
 }
 
+// One input holds a million cells, for one output, a few or all of them. The buffer is there to
+// count those that are left.
+fn drain_a_lone_input(rounds: Rounds) {
+  var switch = Switch.new(ports, rounds: rounds, buffer: Buffer { size: Int.max_value() })
+  var rng = random.new(1), recent = Deque<Int>()
+  noise = rng.bytes(1500)
+  for _ in 0..85_000 {
+    first = rng.below(ports)
+    outputs = List.filled_by([1, 1, 2, 8, ports][rng.below(5)], step => (first + step) % ports)
+    switch.multicast(63, outputs, noise[..rng.below(1501)])
+  }
+
+  while not switch.is_empty() {
+    used = switch.occupancy(63)?.used else panic("no buffer")
+    recent.push_back(used)
+    if recent.size > 8 and recent.pop_front() is some(earlier) and earlier - used < 7 {
+      panic("only {earlier - used} cells were finished in eight ticks")
+    }
+
+    switch.tick()
+  }
+}
+
 fn main() {
   broadcast_a_large_packet()
   drain_deep_queues()
@@ -150,4 +173,6 @@ fn main() {
   overload_large_buffers(:fixed(400))
   overload_large_buffers(:dynamic(1))
   shrink_large_buffers_as_they_drain()
+  drain_a_lone_input(:at_most(1))
+  drain_a_lone_input(:to_completion)
 }
