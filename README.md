@@ -37,7 +37,7 @@ A call that names a port that the switch lacks, or no outputs, fails and changes
 
 - **Cells.** A last cell that isn't full takes a whole tick, and so does an empty packet. Cells are slices of their packet, and cross in order, so the bytes are put together where they are and handed over with the last cell.
 - **Waits.** A delivery's `wait` is the ticks since it was sent in which none of its cells crossed to that output. A packet alone in the switch waits 0, and any packet takes `wait + cells` ticks in all.
-- **Multicast.** The cell that an input offers goes to all the outputs that grant it and need that cell next. The others get it in later installments. Each installment takes one of the input's ticks, which its other outputs then lack, so see [Falling behind](#falling-behind). NOTES.md says how an input chooses.
+- **Multicast.** A packet for several outputs waits in the input's ordinary queue for each of them. The cell that an input offers goes to all the outputs that grant it and need that cell next. The others get it in later installments. Each installment takes one of the input's ticks, which its other outputs then lack, so see [Falling behind](#falling-behind). NOTES.md says how an input chooses.
 - **Catching up.** An input has no rival in a tick if no other input holds a cell for an output that it holds one for. In any eight ticks in a row in which it holds cells and has no rival, at least seven of its cells reach the last of their outputs, whatever the limit on rounds. So an input with no rival catches up at any load below 87.5%. Its load is the cells that it's sent per tick, counting a multicast cell once.
 
 ## Falling behind
@@ -109,7 +109,7 @@ From then on it's as if the packet had been sent to the accepting outputs alone.
 Without a buffer, nothing is dropped, and `occupancy`, `counts` and `total_counts` are none.
 
 ### Changing the buffer
-`switch.change_buffer(Buffer { size: 16, sharing: :free })` gives every input of a running switch a new size and sharing rule. `switch.buffer` then reports it, and it judges each packet that's sent or asked about. Nothing else changes, so a peak may be above the new size. A queue that's over a new cap or threshold keeps its cells, and accepts nothing until the rule allows it.
+`switch.change_buffer(Buffer { size: 16, sharing: :free })` gives every input of a running switch a new size and sharing rule. `switch.buffer` then reports it, and it judges each packet that's sent or asked about. Nothing else changes, so a peak may be above the new size. A queue that's over a new cap or threshold keeps its cells, and accepts nothing until the rule allows it. A buffer can't be taken away.
 
 A change that can't be made changes nothing, and fails with a `BufferProblem`:
 
