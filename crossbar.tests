@@ -70,6 +70,52 @@ test "a packet with no outputs is refused" {
   expect switch.multicast(0, [], "x") fails :no_outputs
 }
 
+test "a refusal says what's wrong with the first bad argument, and takes no number" {
+  var switch = Switch.new(4), texts = List<Text>()
+  _ = switch.send(4, 5, "x") catch problem { texts.push("{problem}") }
+  _ = switch.multicast(0, [1, 9, -1], "x") catch problem { texts.push("{problem}") }
+  _ = switch.multicast(-1, [], "x") catch problem { texts.push("{problem}") }
+  _ = switch.multicast(0, [], "x") catch problem { texts.push("{problem}") }
+  expect texts == [
+    "the switch has no input 4",
+    "the switch has no output 9",
+    "the switch has no input -1",
+    "a packet needs at least one output",
+  ]
+  expect switch.send(0, 0, "x") == 0
+}
+
+test "idle ticks move no priority" {
+  var switch = Switch.new(3)
+  switch.send(0, 0, "")
+  for _ in 0..6 { switch.tick() }
+  for input in 0..3 { switch.send(input, 0, "") }
+  for input_and_wait in [(1, 0), (2, 1), (0, 2)] {
+    deliveries = switch.tick().deliveries
+    expect deliveries.map(delivery => (delivery.input, delivery.wait)) == [input_and_wait]
+  }
+}
+
+// The (packet, wait) pairs that the next tick delivers.
+fn Switch.next_waits(edit self) -> List<(Int, Int)> {
+  @tick().deliveries.map(delivery => (delivery.packet, delivery.wait))
+}
+
+test "a copy of a busy switch goes its own way" {
+  var original = Switch.new(2)
+  a = original.send(0, 0, List.filled(128, u8(0)))
+  original.tick()
+
+  var twin = copy original
+  b = twin.send(1, 0, "B")
+  expect twin.next_waits() == [(b, 0)] and twin.now == 2
+  expect twin.next_waits() == [(a, 1)]
+
+  expect original.now == 1 and original.waits.count == 0
+  expect original.queued_cells(0, 0) == 1 and original.queued_cells(1, 0) == 0
+  expect original.next_waits() == [(a, 0)]
+}
+
 // The (input, output) pairs of the next tick.
 fn Switch.next_pairs(edit self) -> List<(Int, Int)> {
   @tick().crossings.map(crossing => (crossing.input, crossing.output))

@@ -142,6 +142,20 @@ test "a threshold isn't rounded, however small or large it is" {
   expect used(huge) == [6]
 }
 
+test "one packet can fill a buffer under any threshold, and an empty one needs a place" {
+  buffer = Buffer { size: 10, sharing: :dynamic(1.0 / 64.0) }
+  var switch = Switch.new(2, cell_size: 64, buffer: buffer)
+  switch.send(0, 0, List.filled(640, u8(0)))
+  expect switch.last_drops() == []
+  switch.send(0, 1, "")
+  expect switch.last_drops() == [full(1)]
+  switch.tick()
+  switch.multicast(0, [0, 1], "")
+  expect switch.last_drops() == [over_limit(0)] and used(switch) == [10, 0]
+  expect switch.total_counts()
+    == Counts { offered: tally(4, 13), full: tally(1, 1), over_limit: tally(1, 1) }
+}
+
 test "every output is judged at one moment, whether it's asked or sent to" {
   var switch = buffered(3, 8, :dynamic(1))
   switch.send(0, 0, cells(4))

@@ -48,6 +48,14 @@ fn arrivals_by_tick(edit switch: Switch) -> List<List<(Int, Int)>> {
   ticks
 }
 
+test "a unicast cell keeps its turn, though a multicast cell is older" {
+  var switch = Switch.new(3)
+  m = switch.multicast(0, [1, 2], "M")
+  a = switch.send(0, 0, "A")
+  expect arrivals_by_tick(edit switch) == [[(a, 0)], [(m, 1), (m, 2)]]
+  expect switch.waits.histogram() == [(0, 1), (1, 2)]
+}
+
 test "a multicast cell gives way to an older unicast cell for one of its own outputs" {
   var switch = Switch.new(2)
   a = switch.send(0, 1, "A")
@@ -117,6 +125,21 @@ test "a multicast cell gives way to a unicast cell in a later round" {
   a = switch.send(1, 2, "A")
   switch.multicast(1, [1, 2], "B")
   expect next_arrivals(edit switch) == [(0, 0), (a, 2)]
+}
+
+test "an input that has given way seven times still gives way in a later round" {
+  var switch = Switch.new(3)
+  for _ in 0..9 { switch.send(1, 2, "") }
+  m = switch.multicast(1, [1, 2], "M")
+  for packet in 0..7 { expect next_arrivals(edit switch) == [(packet, 2)] }
+
+  a = switch.send(0, 0, "A")
+  b = switch.send(0, 1, "B")
+  c = switch.send(0, 2, "C")
+  eighth = switch.tick()
+  expect eighth.rounds == 2
+  expect eighth.deliveries.map(delivery => (delivery.packet, delivery.output)) == [(a, 0), (7, 2)]
+  expect arrivals_by_tick(edit switch) == [[(b, 1), (8, 2)], [(m, 1), (c, 2)], [(m, 2)]]
 }
 
 test "a backlog for a crowded output elsewhere doesn't hold up a multicast stream" {
