@@ -1,6 +1,10 @@
 // Pairs inputs with outputs, by rounds of request, grant and accept. This is McKeown's iSLIP,
 // extended to multicast: several outputs may take the one cell that an input offers.
 //
+// An input accepts the grant whose turn it is, and *passes over* its other grants. But a multicast
+// cell in turn may *give way* to an older cell that was passed over, as NOTES.md says. An input's
+// *rival* is another input that holds a cell for one of the same outputs.
+//
 // Little about random traffic can be predicted, so the loops here don't nest, and choose values
 // where they could have branched.
 
@@ -17,9 +21,9 @@ pub type RoundLimit = Int where it >= 1
 // How many rounds a tick may take. Rounds are complete when another would add nothing.
 pub type Rounds = to_completion | at_most(RoundLimit)
 
-// How many times an input may put off the output whose turn it is, to let others catch up.
+// How many times an input may give way in first rounds, before its priority has to move on.
 // With no rival, only the tick after that many can fail to finish a cell, so at most one in eight.
-const max_deferrals = 7
+const give_way_limit = 7
 
 pub data Matching {
   // The outputs that take a cell.
@@ -40,8 +44,8 @@ pub spec fn Matching.uses_input(self, input: Port) -> Bool {
 
 pub type Arbiter {
   priorities: Priorities = Priorities {},
-  // For each input, the times that it has put off a turn since its priority last moved.
-  deferrals: [u8; max_ports] = [0; max_ports],
+  // For each input, the first rounds in which it has given way since its priority last moved.
+  times_given_way: [u8; max_ports] = [0; max_ports],
   // The rest is working space, and means nothing between ticks.
   round: Round = Round {},
   // For each output, the busy inputs that are offering just the cell that it needs next.
@@ -57,17 +61,19 @@ spec fn Arbiter.favorite(self, requests: Requests, output: Port) -> Port {
   if inputs.is_empty() { 0 } else { inputs.first_from(@priorities.grant[output]) }
 }
 
-// How many more first rounds an input may refuse an output's grant. It can put off each turn that
-// comes before that output's, and that one too.
+// How many more first rounds an input may refuse an output's grant. It can give way at each turn
+// that comes before that output's, and at that one too.
 spec fn Arbiter.refusals_left(self, input: Port, output: Port) -> Int {
-  claim 0 <= result < (max_deferrals + 1) * max_ports
+  claim 0 <= result < (give_way_limit + 1) * max_ports
 
-  (max_deferrals + 1) * steps_round(@priorities.accept[input], output)
-    + max(max_deferrals - @deferrals[input], 0)
+  (give_way_limit + 1) * steps_round(@priorities.accept[input], output)
+    + max(give_way_limit - @times_given_way[input], 0)
 }
 
 // For how many more ticks an input is sure to finish a cell, if it has no rival.
-pub spec fn Arbiter.sure_ticks(self, input: Port) -> Int { max_deferrals - @deferrals[input] }
+pub spec fn Arbiter.sure_ticks(self, input: Port) -> Int {
+  give_way_limit - @times_given_way[input]
+}
 
 // Each input with no rival has sent a cell to one of `paired`. While it has sure ticks, that cell
 // leaves no output behind, and when it has none, it gets them all back.
@@ -88,7 +94,7 @@ pub spec fn Arbiter.has_kept_pace(
             @sure_ticks(input) >= before.sure_ticks(input) - 1
               and leaves_none_behind(requests, paired, input, chosen)
           } else {
-            @sure_ticks(input) == max_deferrals
+            @sure_ticks(input) == give_way_limit
           }
       }
     }
@@ -154,12 +160,14 @@ spec fn accepts_in_turn(
 
     if outputs.has(output) and is_first {
       chosen = round.choice[input]
-      has_to_take_turn = is_first_round and before.deferrals[input] >= 7
+
+      // This 7 is the rule's own, and is what checks `give_way_limit`. Don't replace it with that.
+      has_to_take_turn = is_first_round and before.times_given_way[input] >= 7
       if has_to_take_turn or not requests.multicast[input].has(output) {
         chosen == output
       } else {
         (chosen == output or has_older_cell(requests, input, chosen, output))
-          and any oldest: Port { clears_way_for(round, requests, outputs, input, oldest) }
+          and any oldest: Port { gives_way_for(round, requests, outputs, input, oldest) }
       }
     }
   }
@@ -167,7 +175,7 @@ spec fn accepts_in_turn(
 
 // Of the grants that an input has from `outputs`, the one from `oldest` is for the oldest multicast
 // cell. The input has chosen the oldest of that cell and those granted by its packet's outputs.
-spec fn clears_way_for(
+spec fn gives_way_for(
   round: Round,
   requests: Requests,
   outputs: PortSet,
@@ -209,7 +217,7 @@ pub spec fn Arbiter.ticks_left(self, requests: Requests, input: Port, output: Po
 
   start = @priorities.grant[output]
   favorite = @favorite(requests, output)
-  (steps_round(start, input) * max_ports + steps_round(start, favorite)) * (max_deferrals + 1)
+  (steps_round(start, input) * max_ports + steps_round(start, favorite)) * (give_way_limit + 1)
       * max_ports
     + @refusals_left(favorite, output)
 }
@@ -334,7 +342,7 @@ inline fn Arbiter.run_round(
       == (open.has(output) and requests.multicast[in_turn.source[output]].has(output))
   }
 
-  deferred = @favor_older_cells(requests, is_first_round, edit turns, proof_only(open))
+  gave_way = @give_way(requests, is_first_round, edit turns, proof_only(open))
   prove accepts_in_turn(@round, requests, open, old self, is_first_round)
   joined = @share_cells(requests, turns, open.without(turns.picked))
   proof round_is_sound(old self, self, requests, outputs, idle_inputs, open, turns, joined)
@@ -346,9 +354,9 @@ inline fn Arbiter.run_round(
   // Priorities move only in the first round. Otherwise a pair that's made late could move one past
   // a queue that's waiting for its turn, every time.
   if is_first_round {
-    @move_priorities(outputs, turns.inputs, deferred)
-    proof first_round_is_fair(old self, in_turn, self, requests, turns, deferred, joined)
-    proof first_round_keeps_pace(old self, in_turn, self, requests, turns, deferred, joined)
+    @move_priorities(outputs, turns.inputs, gave_way)
+    proof first_round_is_fair(old self, in_turn, self, requests, turns, gave_way, joined)
+    proof first_round_keeps_pace(old self, in_turn, self, requests, turns, gave_way, joined)
   }
 }
 
@@ -376,8 +384,8 @@ inline fn Arbiter.request_again(edit self, requests: Requests, idle_inputs: Port
 // An input offers the cell that's next in turn, except that a multicast cell gives way to the
 // oldest multicast cell granted, and that one to a still older unicast cell that holds it up.
 // Without that, outputs that had once taken a cell in different ticks would stay out of step, and
-// every later cell would have to be offered twice. Returns the inputs that put off a turn.
-inline fn Arbiter.favor_older_cells(
+// every later cell would have to be offered twice. Returns the inputs that gave way.
+inline fn Arbiter.give_way(
   edit self,
   requests: Requests,
   is_first_round: Bool,
@@ -389,35 +397,35 @@ inline fn Arbiter.favor_older_cells(
     if open.has(output) { requests.has(@round.source[output], output) }
   }
 
-  proved require @round.finds_rivals(open, requests.multicast, turns)
+  proved require @round.finds_passed_over(open, requests.multicast, turns)
 
   claim @round.picks_one_each(open, turns)
-  claim @defers_only(old @round, result, is_first_round)
+  claim @gives_way_only_at(old @round, result, is_first_round)
   claim every input: Port {
     if turns.inputs.has(input) {
-      favors_older_cells(
+      gives_way_by_rule(
         old @round,
         @round,
         requests,
         open,
-        @may_defer(is_first_round, input),
+        @may_give_way(is_first_round, input),
         input,
       )
     }
   }
 
-  if turns.rivals.is_empty() { return no_ports }
+  if turns.passed_over.is_empty() { return no_ports }
 
-  multicast = turns.rivals.intersection(turns.multicast)
-  to_multicast = @give_way(requests, is_first_round, multicast, edit turns, open)
+  multicast = turns.passed_over.intersection(turns.multicast)
+  to_multicast = @give_way_to(requests, is_first_round, multicast, edit turns, open)
   spec oldest = @round.choice
-  unicast = unicast_contenders(@round, requests, turns)
-  to_unicast = @give_way(requests, is_first_round, unicast, edit turns, open)
+  unicast = unicast_in_group(@round, requests, turns)
+  to_unicast = @give_way_to(requests, is_first_round, unicast, edit turns, open)
   prove every input: Port {
     if turns.inputs.has(input)
         and requests.multicast[input].has((old @round).choice[input])
-        and @may_defer(is_first_round, input) {
-      clears_way_for(@round, requests, open, input, oldest[input])
+        and @may_give_way(is_first_round, input) {
+      gives_way_for(@round, requests, open, input, oldest[input])
     }
   }
 
@@ -425,12 +433,12 @@ inline fn Arbiter.favor_older_cells(
 }
 
 // Each input that may still give way chooses the oldest of the cell that it had chosen and those
-// that `contenders` granted it. Returns the inputs whose choice changed.
-inline fn Arbiter.give_way(
+// that the `passed_over` outputs granted it. Returns the inputs whose choice changed.
+inline fn Arbiter.give_way_to(
   edit self,
   requests: Requests,
   is_first_round: Bool,
-  contenders: PortSet,
+  passed_over: PortSet,
   edit turns: Turns,
   open: ProofOnly<PortSet>,
 ) -> PortSet {
@@ -440,66 +448,66 @@ inline fn Arbiter.give_way(
   }
 
   proved require every output: Port {
-    if contenders.has(output) { open.has(output) }
+    if passed_over.has(output) { open.has(output) }
   }
 
   claim @round.picks_one_each(open, turns)
-  claim @defers_only(old @round, result, is_first_round)
-  claim yields_only_to(old @round, @round, requests, contenders)
+  claim @gives_way_only_at(old @round, result, is_first_round)
+  claim gives_way_only_to(old @round, @round, requests, passed_over)
   claim every output: Port {
-    if contenders.has(output) { @has_weighed(requests, is_first_round, output) }
+    if passed_over.has(output) { @has_weighed(requests, is_first_round, output) }
   }
 
-  var deferred = no_ports
-  for rival in contenders.members() {
-    invariant every output: Port {
-      if _rest.left.has(output) { contenders.has(output) }
+  var gave_way = no_ports
+  for output in passed_over.members() {
+    invariant every o: Port {
+      if _rest.left.has(o) { passed_over.has(o) }
     }
 
-    invariant every output: Port {
-      if contenders.has(output) and not _rest.left.has(output) {
-        @has_weighed(requests, is_first_round, output)
-      }
+    invariant every o: Port {
+      if passed_over.has(o) and not _rest.left.has(o) { @has_weighed(requests, is_first_round, o) }
     }
 
-    input = @round.source[rival]
+    input = @round.source[output]
     chosen = @round.choice[input]
-    prove requests.has(input, rival) and requests.has(input, chosen)
+    prove requests.has(input, output) and requests.has(input, chosen)
     heads = requests.heads[input]
-    may_defer = (not is_first_round) | (@deferrals[input] < max_deferrals)
-    wins = may_defer & heads[rival].is_older(heads[chosen])
-    winner = if wins { u8(rival) } else { chosen }
+    may_give_way = (not is_first_round) | (@times_given_way[input] < give_way_limit)
+    wins = may_give_way & heads[output].is_older(heads[chosen])
+    winner = if wins { u8(output) } else { chosen }
     @round.choice[input] = winner
     turns.picked.remove(chosen)
     turns.picked.add(winner)
-    deferred.add_if(input, wins)
+    gave_way.add_if(input, wins)
   }
 
-  deferred
+  gave_way
 }
 
-// The rivals with unicast cells that the chosen multicast cell may be waiting behind, since its
-// packet is for them too. Other unicast cells don't hold it up, and a backlog of them for a crowded
-// output would take turn after turn.
-inline fn unicast_contenders(round: Round, requests: Requests, turns: Turns) -> PortSet {
-  proved require every rival: Port {
-    if turns.rivals.has(rival) { requests.has(round.source[rival], rival) }
+// The passed-over outputs with unicast cells that the chosen multicast cell may be waiting behind,
+// since they're in its group. Other unicast cells don't hold it up, and a backlog of them for a
+// crowded output would take turn after turn.
+inline fn unicast_in_group(round: Round, requests: Requests, turns: Turns) -> PortSet {
+  proved require every output: Port {
+    if turns.passed_over.has(output) { requests.has(round.source[output], output) }
   }
 
-  claim every rival: Port { result.has(rival) == contends(round, requests, turns, rival) }
+  claim every output: Port {
+    result.has(output) == is_unicast_in_group(round, requests, turns, output)
+  }
 
   var found = no_ports
-  for rival in turns.rivals.without(turns.multicast).members() {
+  for output in turns.passed_over.without(turns.multicast).members() {
     invariant every o: Port {
-      if _rest.left.has(o) { turns.rivals.has(o) and not turns.multicast.has(o) }
+      if _rest.left.has(o) { turns.passed_over.has(o) and not turns.multicast.has(o) }
     }
 
     invariant every o: Port {
-      found.has(o) == (contends(round, requests, turns, o) and not _rest.left.has(o))
+      found.has(o) == (is_unicast_in_group(round, requests, turns, o) and not _rest.left.has(o))
     }
 
-    input = round.source[rival]
-    found.add_if(rival, requests.heads[input][round.choice[input]].group.has(rival))
+    input = round.source[output]
+    found.add_if(output, requests.heads[input][round.choice[input]].group.has(output))
   }
 
   found
@@ -585,20 +593,24 @@ inline fn Arbiter.share_cells(
   joined
 }
 
-// Moves each paired port's priority past its partner, unless it's an input that put off a turn.
-inline fn Arbiter.move_priorities(edit self, outputs: PortSet, inputs: PortSet, deferred: PortSet) {
+// Moves each paired port's priority past its partner, unless it's an input that gave way.
+inline fn Arbiter.move_priorities(edit self, outputs: PortSet, inputs: PortSet, gave_way: PortSet) {
   proved require every input: Port {
-    if deferred.has(input) { @deferrals[input] < max_deferrals }
+    if gave_way.has(input) { @times_given_way[input] < give_way_limit }
   }
 
-  claim @has_moved_priorities(old self, outputs, inputs, deferred)
+  claim @has_moved_priorities(old self, outputs, inputs, gave_way)
 
-  in_turn = inputs.without(deferred)
+  in_turn = inputs.without(gave_way)
   edit grant = @priorities.grant
   edit accept = @priorities.accept
   for port in 0..max_ports {
     grant[port] = if outputs.has(port) { after(@round.source[port]) } else { grant[port] }
     accept[port] = if in_turn.has(port) { after(@round.choice[port]) } else { accept[port] }
-    @deferrals[port] = if in_turn.has(port) { 0 } else { @deferrals[port] + u8(deferred.has(port)) }
+    @times_given_way[port] = if in_turn.has(port) {
+      0
+    } else {
+      @times_given_way[port] + u8(gave_way.has(port))
+    }
   }
 }

@@ -251,6 +251,8 @@ spec fn keeps_pace(before: Switch, after: Arbiter, cells_left: Int, input: Port)
   finished = before.cells_to_send(input) - cells_left
   had = before.arbiter.sure_ticks(input)
   has = after.sure_ticks(input)
+
+  // This 7 is the rule's own, and is what checks the arbiter's `give_way_limit`.
   (finished == 1 and has >= had - 1) or (finished == 0 and had <= 0 and has >= 7)
 }
 
@@ -626,7 +628,7 @@ pub fn Switch.tick(edit self) -> ignorable Tick {
       and every packet in @queued(delivery.input, delivery.output) { delivery.packet < packet.id }
   }
 
-  // No queue waits forever. It's served before its countdown runs out, which sending can't put off.
+  // No queue waits forever. It's served before its countdown runs out, which sending can't raise.
   claim every input: Port, output: Port {
     if before.queued(input, output).size > 0 and not result.pairs_up(input, output) {
       @ticks_left(input, output) < before.ticks_left(input, output)

@@ -14,10 +14,10 @@ pub data Turns {
   // The outputs whose grants are for multicast cells.
   multicast: PortSet = no_ports,
   // The outputs whose grants were passed over for a multicast cell.
-  rivals: PortSet = no_ports,
+  passed_over: PortSet = no_ports,
 }
 
-// Each port's priority is the port on the other side that it favors next.
+// Each port's priority is the port on the other side whose turn is next.
 pub data Priorities { grant: PortBytes = [0; max_ports], accept: PortBytes = [0; max_ports] }
 
 // A round's working space. It's kept between ticks only to save setting it up.
@@ -72,15 +72,20 @@ pub spec fn Round.picks_one_each(self, outputs: PortSet, turns: Turns) -> Bool {
     }
 }
 
-// `turns.multicast` and `turns.rivals` are what their comments say.
-pub spec fn Round.finds_rivals(self, outputs: PortSet, multicast: [PortSet], turns: Turns) -> Bool {
+// `turns.multicast` and `turns.passed_over` are what their comments say.
+pub spec fn Round.finds_passed_over(
+  self,
+  outputs: PortSet,
+  multicast: [PortSet],
+  turns: Turns,
+) -> Bool {
   require multicast.size == max_ports
 
   (every output: Port {
     turns.multicast.has(output) == (outputs.has(output) and multicast[@source[output]].has(output))
   })
     and every output: Port {
-      turns.rivals.has(output)
+      turns.passed_over.has(output)
         == (outputs.has(output)
           and not turns.picked.has(output)
           and turns.multicast.has(@choice[@source[output]]))
@@ -106,7 +111,7 @@ internal inline fn Round.take_turns(
   claim @grants_in_turn(outputs, priorities)
   claim @chooses_in_turn(outputs, priorities)
   claim @picks_one_each(outputs, result)
-  claim @finds_rivals(outputs, multicast, result)
+  claim @finds_passed_over(outputs, multicast, result)
   claim @requesters == old @requesters
   claim every output: Port {
     outputs.has(output) or @source[output] == (old @source)[output]
@@ -133,7 +138,7 @@ inline fn Round.one_by_one(
   claim @grants_in_turn(outputs, priorities)
   claim @chooses_in_turn(outputs, priorities)
   claim @picks_one_each(outputs, result)
-  claim @finds_rivals(outputs, multicast, result)
+  claim @finds_passed_over(outputs, multicast, result)
   claim @requesters == old @requesters
   claim every output: Port {
     outputs.has(output) or @source[output] == (old @source)[output]
@@ -191,7 +196,7 @@ inline fn Round.one_by_one(
     }
 
     invariant every o: Port {
-      turns.rivals.has(o)
+      turns.passed_over.has(o)
         == (outputs.has(o)
           and done.has(@source[o])
           and multicast[@source[o]].has(@choice[@source[o]]))
@@ -202,10 +207,10 @@ inline fn Round.one_by_one(
     turns.picked.add(output)
     for_multicast = @grants[input].intersection(multicast[input])
     turns.multicast = turns.multicast.union(for_multicast)
-    turns.rivals = turns.rivals.union(@grants[input].only_if(for_multicast.has(output)))
+    turns.passed_over = turns.passed_over.union(@grants[input].only_if(for_multicast.has(output)))
   }
 
-  turns.rivals = turns.rivals.without(turns.picked)
+  turns.passed_over = turns.passed_over.without(turns.picked)
   turns
 }
 
@@ -224,7 +229,7 @@ inline fn Round.all_at_once(
   claim @grants_in_turn(outputs, priorities)
   claim @chooses_in_turn(outputs, priorities)
   claim @picks_one_each(outputs, result)
-  claim @finds_rivals(outputs, multicast, result)
+  claim @finds_passed_over(outputs, multicast, result)
   claim @requesters == old @requesters
   claim every output: Port {
     outputs.has(output) or @source[output] == (old @source)[output]
@@ -265,12 +270,12 @@ inline fn Round.all_at_once(
   for output in 0..max_ports { winner_is_multicast[output] = is_multicast[winner[output]] }
 
   picked = PortSet.of(output => winner[output] == u8(output)).intersection(outputs)
-  contested = PortSet.of(output => winner_is_multicast[output] != 0)
+  multicast_won = PortSet.of(output => winner_is_multicast[output] != 0)
   Turns {
     inputs: PortSet.of(input => to_grant[input] < max_ports),
     picked,
     multicast: for_multicast,
-    rivals: contested.intersection(outputs).without(picked),
+    passed_over: multicast_won.intersection(outputs).without(picked),
   }
 }
 

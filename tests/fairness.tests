@@ -24,7 +24,7 @@ test "an output that's ahead isn't held up until the others have caught up" {
   while switch.queued_cells(0, 1) > 0 {
     if switch.tick().crossings.any(crossing => crossing.output == 1) { last_served = switch.now }
 
-    // Output 0 gets its own turn, and seven more while output 1's is put off.
+    // Output 0 gets its own turn, and seven more while the cell for output 1 gives way.
     expect switch.now - last_served <= 8
   }
 }

@@ -26,7 +26,7 @@ pub type PlainSwitch {
   received: List<List<List<u8>>>,
   grant_priority: List<Int>,
   accept_priority: List<Int>,
-  deferrals: List<Int>,
+  times_given_way: List<Int>,
 }
 
 pub fn PlainSwitch.new(ports: Int, cell_size: Int, rounds: Rounds, buffer: Buffer?) -> PlainSwitch {
@@ -41,7 +41,7 @@ pub fn PlainSwitch.new(ports: Int, cell_size: Int, rounds: Rounds, buffer: Buffe
     received: List.filled(ports, List.filled(ports, List<u8>())),
     grant_priority: List.filled(ports, 0),
     accept_priority: List.filled(ports, 0),
-    deferrals: List.filled(ports, 0),
+    times_given_way: List.filled(ports, 0),
   }
 }
 
@@ -151,13 +151,13 @@ fn PlainSwitch.run_round(edit self, edit sources: [Int?], is_first: Bool) -> Boo
     granting = @in_turn(@accept_priority[input]).filter(output => grants[output] == input)
     in_turn = granting.first() else continue
     cells = granting.map(output => @queues[input][output][0])
-    may_give_way = cells[0].is_multicast() and (not is_first or @deferrals[input] < 7)
+    may_give_way = cells[0].is_multicast() and (not is_first or @times_given_way[input] < 7)
     offer = if may_give_way { give_way(cells) } else { cells[0] }
     if is_first and offer == cells[0] {
       @accept_priority[input] = (in_turn + 1) % @ports
-      @deferrals[input] = 0
+      @times_given_way[input] = 0
     } else if is_first {
-      @deferrals[input] += 1
+      @times_given_way[input] += 1
     }
 
     for output in granting {
