@@ -4,9 +4,13 @@
 // never leaves it idle while it holds a cell for an idle one. Packets cross a cell at a time, and
 // each tick pairs inputs with outputs by rounds of request, grant and accept, with rotating
 // priorities (iSLIP).
+//
+// All of the switch's calls are in this file, and each begins with the claims that it promises.
+// switch/terms.stet defines the words in those claims.
 
 pub module
 
+part switch/sending, switch/terms, switch/ticking
 part proofs/crossbar, proofs/pace, proofs/places
 
 import ./admission { Verdict, lists_drops }
@@ -118,14 +122,6 @@ pub data Tick {
   rounds: Int,
 }
 
-spec fn Tick.pairs_up(self, input: Int, output: Int) -> Bool {
-  any crossing in @crossings { crossing.input == input and crossing.output == output }
-}
-
-spec fn Tick.delivers(self, input: Int, output: Int) -> Bool {
-  any delivery in @deliveries { delivery.input == input and delivery.output == output }
-}
-
 pub type Switch {
   pub readonly ports: PortCount,
   pub readonly cell_size: CellSize,
@@ -172,124 +168,7 @@ pub type Switch {
     identical(self, Switch { ..old self, waits: @waits })
   }
 
-// The packets on their way from an input to an output, oldest first.
-spec fn Switch.queued(self, input: Port, output: Port) -> [Packet] {
-  @queues.packets(input, output)
-}
-
-// How many cells of the first of those have crossed.
-spec fn Switch.crossed(self, input: Port, output: Port) -> Int {
-  @requests.head(input, output).cell
-}
-
-// How many different cells an input has yet to send to one output or more.
-spec fn Switch.cells_to_send(self, input: Port) -> Int {
-  cells_held(@queues, @requests, input, @packets_sent)
-}
-
-spec fn cells_held(queues: Queues, requests: Requests, input: Port, packets_sent: Int) -> Int {
-  opaque
-
-  range_list(0, packets_sent).sum(id => cells_held_of(queues, requests, input, id))
-}
-
-// No packet has more, since that's the largest Size.
-const most_cells = 1 << 56
-
-spec fn cells_held_of(queues: Queues, requests: Requests, input: Port, id: Int) -> Int {
-  opaque
-
-  range_list(0, most_cells).count(cell => holds(queues, requests, input, id, cell))
-}
-
-spec fn holds(queues: Queues, requests: Requests, input: Port, id: Int, cell: Int) -> Bool {
-  opaque
-
-  any output: Port {
-    owes(queues.packets(input, output), requests.head(input, output).cell, id, cell)
-  }
-}
-
-// A queue has this cell of the packet numbered `id`, when `crossed` of its first packet's have
-// gone.
-spec fn owes(packets: [Packet], crossed: Int, id: Int, cell: Int) -> Bool {
-  opaque
-
-  any k in 0..packets.size {
-    packets[k].id == id and (if k == 0 { crossed } else { 0 }) <= cell < packets[k].cells
-  }
-}
-
-// Why an output dropped the last packet that was sent, if it did.
-spec fn Switch.dropped(self, output: Port) -> DropReason? { @ledger.last.reason(output) }
-
-// Why an output would drop a packet of `size` bytes that an input sent to it now, if it would.
-spec fn Switch.fate(self, input: Port, output: Port, size: Size) -> DropReason? {
-  buffer = @buffer else return none
-  free = buffer.size - @cells_to_send(input)
-  waiting = cells_in(@queued(input, output)) - @crossed(input, output)
-  buffer.fate(free, waiting, cells_for(size, @cell_size))
-}
-
-// The most ticks that may pass before the one in which a queue's next cell crosses.
-spec fn Switch.ticks_left(self, input: Port, output: Port) -> Int {
-  @arbiter.ticks_left(@requests, input, output)
-}
-
-// No queue that held a packet before has had its countdown raised.
-spec fn Switch.keeps_countdowns(self, before: Switch) -> Bool {
-  every input: Port, output: Port {
-    if before.queued(input, output).size > 0 {
-      @ticks_left(input, output) <= before.ticks_left(input, output)
-    }
-  }
-}
-
-// In a tick that left an input with `cells_left`, one of its cells reached the last of its outputs,
-// or else the input missed. It misses only when it has no sure ticks, and then has seven again.
-spec fn keeps_pace(before: Switch, after: Arbiter, cells_left: Int, input: Port) -> Bool {
-  finished = before.cells_to_send(input) - cells_left
-  had = before.arbiter.sure_ticks(input)
-  has = after.sure_ticks(input)
-
-  // This 7 is the rule's own, and is what checks the arbiter's `give_way_limit`.
-  (finished == 1 and has >= had - 1) or (finished == 0 and had <= 0 and has >= 7)
-}
-
-// Eight ticks in a row that each keep pace finish at least seven cells. `starts` and `ends` are the
-// switch on either side of each. Other calls may come between, since they leave the arbiter alone.
-internal proof fn finishes_seven_in_eight(starts: [Switch], ends: [Switch], input: Port) {
-  require starts.size == 8 and ends.size == 8
-  require every k in 1..8 { starts[k].arbiter == ends[k - 1].arbiter }
-  require every k in 0..8 {
-    keeps_pace(starts[k], ends[k].arbiter, ends[k].cells_to_send(input), input)
-  }
-
-  claim range_list(0, 8).sum(k => starts[k].cells_to_send(input) - ends[k].cells_to_send(input))
-    >= 7
-
-  misses_once_at_most(starts, ends, input, 8)
-}
-
-spec fn mirrors(requests: Requests, queues: Queues, input: Port, output: Port) -> Bool {
-  packets = queues.packets(input, output)
-  head = requests.head(input, output)
-  requests.has(input, output) == (packets.size > 0)
-    and if packets.size > 0 {
-      head.packet == packets[0].id
-        and head.cells == packets[0].cells
-        and 0 <= head.cell < head.cells
-        and requests.group(input, output) == packets[0].contents.group()
-    }
-}
-
-spec fn is_in_order(packets: [Packet], packets_sent: Int) -> Bool {
-  every k in 0..packets.size {
-    packets[k].cells >= 1
-      and 0 <= packets[k].id < packets_sent
-      and every earlier in 0..k { packets[earlier].id < packets[k].id }
-  }
-}
+// Running a switch.
 
 pub fn Switch.new(
   ports: PortCount,
@@ -366,217 +245,6 @@ pub fn Switch.multicast(edit self, input: Int, outputs: [Int], bytes: [u8]) -> i
   to = @output_ports(outputs)
   proof has_one_member(to, outputs[0])
   if to.count() == 1 { @send(input, outputs[0], bytes) } else { @offer(from, to, bytes) }
-}
-
-// Queues a packet for those of `outputs` that accept it, as if it had been sent to them alone.
-fn Switch.offer(edit self, input: Port, outputs: PortSet, bytes: [u8]) -> Int {
-  proved require input < @ports and @has_outputs(outputs)
-  claim @has_queued(old self, result, input, o => outputs.has(o), bytes)
-  claim @keeps_countdowns(old self)
-
-  verdict = @judge(input, outputs, bytes.size)
-  accepted = outputs.without(verdict.dropped())
-  if accepted.is_empty() {
-    proof drop_takes_no_places(self)
-  } else {
-    packet = @next_packet(bytes.size, contents_for(accepted, bytes))
-    spec sent = packet
-    push_to_all(edit @queues, edit @requests, input, accepted, packet)
-    proof send_takes_places(old self, @queues, @requests, input, accepted, sent)
-  }
-
-  if @buffer is not none {
-    @ledger.record(input, outputs, cells_for(bytes.size, @cell_size), verdict)
-  }
-
-  @packets_sent += 1
-  prove every o: Port { accepted.has(o) == (outputs.has(o) and @dropped(o) is none) }
-  proof longer_queues_keep_countdowns(old self, self)
-  @packets_sent - 1
-}
-
-inline fn contents_for(outputs: PortSet, bytes: [u8]) -> Contents {
-  proved require not outputs.is_empty()
-  claim result.bytes() == bytes
-  claim every o: Port {
-    if outputs.has(o) { is_group_for(result.group(), o, other => outputs.has(other)) }
-  }
-
-  proof has_one_member(outputs, outputs.first_from(0))
-  if outputs.count() == 1 { return :unicast(bytes) }
-  :multicast(Frozen.of(Multicast { bytes, group: outputs }))
-}
-
-// Which of `outputs` would drop a packet of `size` bytes that was sent now.
-inline fn Switch.judge(self, input: Port, outputs: PortSet, size: Size) -> Verdict {
-  proved require input < @ports and @has_outputs(outputs)
-  claim every output: Port {
-    result.reason(output) == if outputs.has(output) { @fate(input, output, size) } else { none }
-  }
-
-  buffer = @buffer else return Verdict {}
-  cells = cells_for(size, @cell_size)
-  free = buffer.size - @ledger.occupancy[input].used
-  if cells > free { return Verdict { full: outputs } }
-
-  var over_limit = no_ports
-  for output in outputs.members() {
-    invariant every o: Port {
-      if _rest.left.has(o) { outputs.has(o) }
-    }
-
-    invariant every o: Port {
-      over_limit.has(o)
-        == (outputs.has(o) and not _rest.left.has(o) and @fate(input, o, size) is not none)
-    }
-
-    waiting = @cells_waiting(input, output)
-    over_limit.add_if(output, not buffer.is_within_limit(free, waiting, cells))
-  }
-
-  Verdict { over_limit }
-}
-
-// What `last_drops` would say if a packet of `size` bytes were sent now, for a source that holds
-// back instead of losing packets. It fails as the send would.
-pub fn Switch.would_drop(self, input: Int, outputs: [Int], size: Size) -> List<Drop> fails Problem {
-  claim succeeds
-    == (0 <= input < @ports
-      and outputs.size > 0
-      and every output in outputs { 0 <= output < @ports })
-  claim if succeeds {
-    lists_drops(result, o => if outputs.has(o) { @fate(input, o, size) } else { none })
-  }
-
-  @judge(@input_port(input), @output_ports(outputs), size).drops()
-}
-
-// The outputs that dropped the last packet that was sent, in order, and why.
-pub fn Switch.last_drops(self) -> List<Drop> {
-  claim lists_drops(result, output => @dropped(output))
-
-  @ledger.last.drops()
-}
-
-spec fn Switch.has_outputs(self, outputs: PortSet) -> Bool {
-  every output: Port {
-    if outputs.has(output) { output < @ports }
-  }
-}
-
-// A packet with the next number has been judged by each output that it `is_for`, on the state
-// before. It has joined the end of the input's queue, once, for each of them that isn't reported to
-// have dropped it. No other queue has changed, and no cell has moved.
-spec fn Switch.has_queued(
-  self,
-  before: Switch,
-  id: Int,
-  input: Port,
-  is_for: fn(Port) -> Bool,
-  bytes: [u8],
-) -> Bool {
-  id == before.packets_sent
-    and @packets_sent == id + 1
-    and @now == before.now
-    and (every o: Port {
-      @dropped(o) == if is_for(o) { before.fate(input, o, bytes.size) } else { none }
-    })
-    and every i: Port, o: Port {
-      was = before.queued(i, o)
-      packets = @queued(i, o)
-      @crossed(i, o) == before.crossed(i, o)
-        and if i == input and is_for(o) and @dropped(o) is none {
-          packets.size == was.size + 1
-            and packets[..was.size] == was
-            and packets[was.size].id == id
-            and packets[was.size].contents.bytes() == bytes
-            and is_group_for(
-              packets[was.size].contents.group(),
-              o,
-              other => is_for(other) and @dropped(other) is none,
-            )
-            and packets[was.size].cells == cells_for(bytes.size, @cell_size)
-            and packets[was.size].sent_at == @now
-        } else {
-          packets == was
-        }
-    }
-}
-
-// A packet that `output` accepted is multicast just if another output did too, and its group is
-// then all that did.
-spec fn is_group_for(group: PortSet?, output: Port, accepts: fn(Port) -> Bool) -> Bool {
-  if group is some(members) {
-    members.count() > 1 and every other: Port { members.has(other) == accepts(other) }
-  } else {
-    every other: Port { accepts(other) == (other == output) }
-  }
-}
-
-inline fn Switch.next_packet(self, size: Size, take contents: Contents) -> Packet {
-  Packet { id: @packets_sent, cells: cells_for(size, @cell_size), sent_at: @now, contents }
-}
-
-inline fn push_to_all(
-  edit queues: Queues,
-  edit requests: Requests,
-  input: Port,
-  outputs: PortSet,
-  take packet: Packet,
-) {
-  proved require input < queues.ports and packet.cells >= 1 and not outputs.is_empty()
-  proved require every o: Port {
-    if outputs.has(o) {
-      o < queues.ports and is_in_order(queues.packets(input, o), packet.id)
-    }
-  }
-
-  proved require every i: Port, o: Port { mirrors(requests, queues, i, o) }
-  claim has_pushed(old queues, old requests, queues, requests, input, outputs, packet)
-
-  // The only output can have the packet itself, where the loop would copy a unicast one's bytes.
-  if outputs.count() == 1 {
-    proof has_one_member(outputs, outputs.first_from(0))
-    push(edit queues, edit requests, input, outputs.first_from(0), packet)
-    return
-  }
-
-  for output in outputs.members() {
-    spec done = outputs.without(_rest.left)
-
-    invariant every o: Port {
-      if _rest.left.has(o) { outputs.has(o) }
-    }
-
-    invariant has_pushed(old queues, old requests, queues, requests, input, done, packet)
-
-    push(edit queues, edit requests, input, output, packet)
-  }
-}
-
-inline fn push(
-  edit queues: Queues,
-  edit requests: Requests,
-  input: Port,
-  output: Port,
-  take packet: Packet,
-) {
-  proved require input < queues.ports and output < queues.ports
-  proved require packet.cells >= 1 and is_in_order(queues.packets(input, output), packet.id)
-  proved require mirrors(requests, queues, input, output)
-  claim queues.packets(input, output) == (old queues).packets(input, output) + [packet]
-  claim mirrors(requests, queues, input, output)
-  claim requests.head(input, output).cell == (old requests).head(input, output).cell
-  claim queues.differs_only_at(old queues, input, output)
-  claim requests.differs_only_at(old requests, input, output)
-
-  // Every packet has a cell, so a queue with no cells has no packets.
-  prove cells_in(queues.packets(input, output)) >= queues.packets(input, output).size
-  if queues.cells(input, output) == 0 {
-    requests.raise(input, output, packet.id, packet.cells, packet.contents.group())
-  }
-
-  queues.push(input, output, packet)
 }
 
 // Pairs inputs with outputs, and moves a cell across each pair.
@@ -696,163 +364,18 @@ pub fn Switch.tick(edit self) -> ignorable Tick {
   tick
 }
 
-// A queue's first packet has moved on by a cell if the tick paired its ports. If that was its last
-// cell, it has been delivered and has left the queue, and otherwise the queue is as it was.
-spec fn has_moved(
-  before: Switch,
-  queues: Queues,
-  requests: Requests,
-  tick: Tick,
-  input: Port,
-  output: Port,
-) -> Bool {
-  packets = before.queued(input, output)
-  crossed = before.crossed(input, output) + Int(tick.pairs_up(input, output))
-  is_over = packets.size > 0 and crossed == packets[0].cells
-  tick.delivers(input, output) == is_over
-    and queues.packets(input, output) == (if is_over { packets[1..] } else { packets })
-    and requests.head(input, output).cell == if is_over { 0 } else { crossed }
-}
+// Whether everything that was sent has been delivered or dropped.
+pub fn Switch.is_empty(self) -> Bool {
+  claim result == every input: Port, output: Port { @queued(input, output) == [] }
 
-spec fn Switch.has_next(self, crossing: Crossing) -> Bool {
-  0 <= crossing.input < @ports
-    and 0 <= crossing.output < @ports
-    and @queued(crossing.input, crossing.output).size > 0
-    and crossing.packet == @queued(crossing.input, crossing.output)[0].id
-    and crossing.cell == @crossed(crossing.input, crossing.output)
-}
-
-spec fn Delivery.is_first_in(self, queues: Queues, now: Int) -> Bool {
-  0 <= @input < max_ports
-    and 0 <= @output < max_ports
-    and queues.packets(@input, @output).size > 0
-    and @is_of(queues.packets(@input, @output)[0], @input, @output, now)
-}
-
-// Moves the next cell across each pair. Returns the outputs at which that was a packet's last.
-inline fn cross(
-  edit requests: Requests,
-  matching: Matching,
-  edit crossings: List<Crossing>,
-) -> PortSet {
-  proved require crossings.size == 0
-  proved require is_requested(matching, requests)
-
-  claim has_crossed(old requests, requests, matching, matching.outputs, result)
-  claim lists_crossings(crossings, old requests, matching, matching.outputs)
-
-  // Whether a cell is its packet's last is too hard to predict to branch on, so it goes in a set.
-  var finished = no_ports
-  crossings.reserve_exact(matching.outputs.count())
-  for output in matching.outputs.members() {
-    spec done = matching.outputs.without(_rest.left)
-
-    invariant every o: Port {
-      if _rest.left.has(o) { matching.outputs.has(o) }
-    }
-
-    invariant has_crossed(old requests, requests, matching, done, finished)
-    invariant lists_crossings(crossings, old requests, matching, done)
-    invariant every crossing in crossings {
-      every o: Port {
-        if _rest.left.has(o) { crossing.output < o }
-      }
-    }
-
-    input = matching.source[output]
-    Head { packet, cell, cells, .. } = requests.advance(input, output)
-    crossings.push(Crossing { input, output, packet, cell })
-    finished.add_if(output, cell + 1 == cells)
+  // If anything is requested, this queue holds a packet.
+  proof if not @requests.is_empty() {
+    output = @requests.wanted.first_from(0)
+    input = @requests.inputs_for[output].first_from(0)
+    prove @queued(input, output).size > 0
   }
 
-  finished
-}
-
-// Hands over the packets whose last cells have reached the `finished` outputs.
-inline fn deliver_all(
-  edit queues: Queues,
-  edit requests: Requests,
-  edit recorded: Waits,
-  matching: Matching,
-  finished: PortSet,
-  now: Int,
-) -> List<Delivery> {
-  proved require can_deliver(queues, matching, finished)
-  claim has_delivered(old queues, old requests, queues, requests, matching, finished)
-  claim lists_deliveries(result, old queues, matching, finished, now)
-
-  var deliveries = List<Delivery>()
-  deliveries.reserve_exact(finished.count())
-  for output in finished.members() {
-    decreases _rest.left.bits()
-
-    queues.prefetch_first(matching.source[output], output)
-  }
-
-  for output in finished.members() {
-    spec done = finished.without(_rest.left)
-
-    decreases _rest.left.bits()
-
-    invariant every o: Port {
-      if _rest.left.has(o) { finished.has(o) }
-    }
-
-    invariant has_delivered(old queues, old requests, queues, requests, matching, done)
-    invariant lists_deliveries(deliveries, old queues, matching, done, now)
-    invariant every delivery in deliveries {
-      every o: Port {
-        if _rest.left.has(o) { delivery.output < o }
-      }
-    }
-
-    input = matching.source[output]
-    prove queues.packets(input, output) == (old queues).packets(input, output)
-    delivery = deliver(edit queues, edit requests, input, output, now)
-    recorded.record(delivery.wait)
-    deliveries.push(delivery)
-  }
-
-  deliveries
-}
-
-// Hands over a packet whose last cell has crossed, and requests for the one behind it.
-inline fn deliver(
-  edit queues: Queues,
-  edit requests: Requests,
-  input: Port,
-  output: Port,
-  now: Int,
-) -> Delivery {
-  proved require queues.packets(input, output).size > 0
-  proved require every packet in queues.packets(input, output) { packet.cells >= 1 }
-  claim result.is_of((old queues).packets(input, output)[0], input, output, now)
-  claim queues.packets(input, output) == (old queues).packets(input, output)[1..]
-  claim mirrors(requests, queues, input, output) and requests.head(input, output).cell == 0
-  claim queues.differs_only_at(old queues, input, output)
-  claim requests.differs_only_at(old requests, input, output)
-
-  Packet { id, cells, sent_at, contents } = queues.pop(input, output)
-  if queues.first(input, output) is some(next) {
-    requests.raise(input, output, next.id, next.cells, next.contents.group())
-  } else {
-    requests.withdraw(input, output)
-  }
-
-  bytes = contents.into_bytes()
-  bytes.prefetch(0)  // The caller is about to read them, or to free them.
-  Delivery { input, output, packet: id, bytes, cells, sent_at, wait: now - sent_at - cells }
-}
-
-// It reports this packet, as it arrives when the clock has reached `now`.
-spec fn Delivery.is_of(self, packet: Packet, input: Port, output: Port, now: Int) -> Bool {
-  @input == input
-    and @output == output
-    and @packet == packet.id
-    and @bytes == packet.contents.bytes()
-    and @cells == packet.cells
-    and @sent_at == packet.sent_at
-    and @sent_at + @wait + @cells == now
+  @requests.is_empty()
 }
 
 // The cells that an input holds for an output, multicast ones included.
@@ -865,11 +388,31 @@ pub fn Switch.queued_cells(self, input: Int, output: Int) -> Int fails Problem {
   @cells_waiting(@input_port(input), @output_port(output))
 }
 
-inline fn Switch.cells_waiting(self, input: Port, output: Port) -> Int {
-  proved require input < @ports and output < @ports
-  claim result == cells_in(@queued(input, output)) - @crossed(input, output)
+// Forgets the waits so far, as after a warm-up. Packets that are still queued keep their whole
+// wait.
+pub fn Switch.reset_waits(edit self) { @waits = Waits.new() }
 
-  @queues.cells(input, output) - @requests.crossed(input, output)
+// Its buffer.
+
+// The outputs that dropped the last packet that was sent, in order, and why.
+pub fn Switch.last_drops(self) -> List<Drop> {
+  claim lists_drops(result, output => @dropped(output))
+
+  @ledger.last.drops()
+}
+
+// What `last_drops` would say if a packet of `size` bytes were sent now, for a source that holds
+// back instead of losing packets. It fails as the send would.
+pub fn Switch.would_drop(self, input: Int, outputs: [Int], size: Size) -> List<Drop> fails Problem {
+  claim succeeds
+    == (0 <= input < @ports
+      and outputs.size > 0
+      and every output in outputs { 0 <= output < @ports })
+  claim if succeeds {
+    lists_drops(result, o => if outputs.has(o) { @fate(input, o, size) } else { none })
+  }
+
+  @judge(@input_port(input), @output_ports(outputs), size).drops()
 }
 
 // An input's places in use, and their peak. This and the two below are none without a buffer.
@@ -893,24 +436,6 @@ pub fn Switch.counts(self, input: Int, output: Int) -> Counts? fails Problem {
 pub fn Switch.total_counts(self) -> Counts? {
   if @buffer is none { none } else { @ledger.total }
 }
-
-// Whether everything that was sent has been delivered or dropped.
-pub fn Switch.is_empty(self) -> Bool {
-  claim result == every input: Port, output: Port { @queued(input, output) == [] }
-
-  // If anything is requested, this queue holds a packet.
-  proof if not @requests.is_empty() {
-    output = @requests.wanted.first_from(0)
-    input = @requests.inputs_for[output].first_from(0)
-    prove @queued(input, output).size > 0
-  }
-
-  @requests.is_empty()
-}
-
-// Forgets the waits so far, as after a warm-up. Packets that are still queued keep their whole
-// wait.
-pub fn Switch.reset_waits(edit self) { @waits = Waits.new() }
 
 // Clears the counts, as after a warm-up, and sets each peak to the places now in use.
 pub fn Switch.reset_counts(edit self) {
@@ -939,6 +464,8 @@ pub fn Switch.change_buffer(edit self, buffer: Buffer) fails BufferProblem {
   @buffer = buffer
 }
 
+// Helpers that several calls share.
+
 fn Switch.input_port(self, input: Int) -> Port {
   if not (0 <= input < @ports) { fail Problem.no_such_input(input) }
   input
@@ -961,4 +488,11 @@ inline fn Switch.output_ports(self, outputs: [Int]) -> PortSet {
   prove if outputs.size > 0 { ports.has(outputs[0]) }
   if ports.is_empty() { fail Problem.no_outputs }
   ports
+}
+
+inline fn Switch.cells_waiting(self, input: Port, output: Port) -> Int {
+  proved require input < @ports and output < @ports
+  claim result == cells_in(@queued(input, output)) - @crossed(input, output)
+
+  @queues.cells(input, output) - @requests.crossed(input, output)
 }
