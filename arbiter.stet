@@ -42,6 +42,13 @@ pub spec fn Matching.uses_input(self, input: Port) -> Bool {
   any output in 0..max_ports { @pairs_up(input, output) }
 }
 
+// All the outputs that are paired with one input need the same cell from it next.
+pub spec fn Matching.offers_one_cell_each(self, requests: Requests) -> Bool {
+  every a: Port, b: Port {
+    if @outputs.has(a) and @pairs_up(@source[a], b) { requests.same_cell(@source[a], a, b) }
+  }
+}
+
 pub type Arbiter {
   priorities: Priorities = Priorities {},
   // For each input, the first rounds in which it has given way since its priority last moved.
@@ -229,13 +236,7 @@ pub simd fn Arbiter.match_ports(edit self, requests: Requests, rounds: Rounds) -
   }
 
   // An input offers at most one cell.
-  claim every a in 0..max_ports {
-    if result.outputs.has(a) {
-      every b in 0..max_ports {
-        if result.pairs_up(result.source[a], b) { requests.same_cell(result.source[a], a, b) }
-      }
-    }
-  }
+  claim result.offers_one_cell_each(requests)
 
   // After complete rounds, no idle input holds a cell for an idle output.
   claim if rounds is :to_completion {

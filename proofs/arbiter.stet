@@ -145,11 +145,7 @@ proof fn sound_matching(
   require arbiter.is_sound(requests, matching.outputs, idle_inputs)
   require matching.source == arbiter.round.source
   claim every input: Port { idle_inputs.has(input) or matching.uses_input(input) }
-  claim every a: Port, b: Port {
-    if matching.outputs.has(a) and matching.pairs_up(matching.source[a], b) {
-      requests.same_cell(matching.source[a], a, b)
-    }
-  }
+  claim matching.offers_one_cell_each(requests)
 }
 
 // The output granted an input that picked another, which needs the same multicast cell next.
@@ -385,11 +381,7 @@ proof fn later_rounds_are_fair(
   require first.ends_first_round(start, requests, first_paired)
   require end.keeps_first_round(first, first_paired, matching.outputs)
   require matching.source == end.round.source
-  require every a: Port, b: Port {
-    if matching.outputs.has(a) and matching.pairs_up(matching.source[a], b) {
-      requests.same_cell(matching.source[a], a, b)
-    }
-  }
+  require matching.offers_one_cell_each(requests)
 
   claim end.has_taken_turns(start, requests, matching)
 }

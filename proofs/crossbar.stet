@@ -156,12 +156,7 @@ proof fn moves_one_queue(
 
 proof fn crosses_next_cells(before: Switch, tick: Tick, matching: Matching) {
   require is_requested(matching, before.requests)
-  require every a: Port, b: Port {
-    if matching.outputs.has(a) and matching.pairs_up(matching.source[a], b) {
-      before.requests.same_cell(matching.source[a], a, b)
-    }
-  }
-
+  require matching.offers_one_cell_each(before.requests)
   require lists_crossings(tick.crossings, before.requests, matching, matching.outputs)
   claim tick.crossings.is_empty() == matching.outputs.is_empty()
   claim every crossing in tick.crossings { before.has_next(crossing) }

@@ -34,11 +34,7 @@ proof fn tick_keeps_pace(
   require before.requests.is_unrivaled(input) and is_requested(matching, before.requests)
   require after.has_kept_pace(before.arbiter, before.requests, matching.outputs)
   require has_ticked(before, queues, requests, tick, matching, input)
-  require every a: Port, b: Port {
-    if matching.pairs_up(input, a) and matching.pairs_up(input, b) {
-      before.requests.same_cell(input, a, b)
-    }
-  }
+  require matching.offers_one_cell_each(before.requests)
 
   spec cells_left = cells_held(queues, requests, input, before.packets_sent)
   claim keeps_pace(before, after, cells_left, input)

@@ -65,7 +65,7 @@ proof fn send_takes_places_at(
   packet: Packet,
   input: Port,
 ) {
-  require packet.id == before.packets_sent and all_copies_agree(before.queues, input)
+  require packet.id == before.packets_sent
   require has_pushed(before.queues, before.requests, queues, requests, from, accepted, packet)
   require every o: Port {
     if accepted.has(o) {
@@ -78,6 +78,7 @@ proof fn send_takes_places_at(
     == before.cells_to_send(input)
       + if input == from and not accepted.is_empty() { packet.cells } else { 0 }
 
+  prove all_copies_agree(before.queues, input)
   prove every a: Port, b: Port {
     a == b or copies_agree(queues.packets(input, a), queues.packets(input, b), b)
   } by {
@@ -226,13 +227,13 @@ proof fn pop_keeps_agreeing(
 // its own next cell is no newer.
 proof fn heads_tell(before: Switch, input: Port, output: Port, other: Port) {
   require other != output and before.requests.has(input, output)
-  require all_copies_agree(before.queues, input)
 
   spec head = before.requests.head(input, output)
   claim owes(before.queued(input, other), before.crossed(input, other), head.packet, head.cell)
     == has_yet_to_take(before.requests, input, output, other)
 
   prove is_in_order(before.queued(input, other), before.packets_sent)
+  prove all_copies_agree(before.queues, input)
   prove copies_agree(before.queued(input, output), before.queued(input, other), other)
 }
 
@@ -288,10 +289,8 @@ proof fn tick_holds(
   cell: Int,
 ) {
   require has_ticked(before, queues, requests, tick, matching, input)
-  require all_copies_agree(before.queues, input) and matching.pairs_up(input, output)
-  require every o: Port {
-    if matching.pairs_up(input, o) { before.requests.same_cell(input, output, o) }
-  }
+  require matching.pairs_up(input, output)
+  require matching.offers_one_cell_each(before.requests)
 
   spec head = before.requests.head(input, output)
   claim if id == head.packet and cell == head.cell {
@@ -327,10 +326,8 @@ proof fn paired_input_holds(
   output: Port,
 ) {
   require has_ticked(before, queues, requests, tick, matching, input)
-  require all_copies_agree(before.queues, input) and matching.pairs_up(input, output)
-  require every o: Port {
-    if matching.pairs_up(input, o) { before.requests.same_cell(input, output, o) }
-  }
+  require matching.pairs_up(input, output)
+  require matching.offers_one_cell_each(before.requests)
 
   claim cells_held(queues, requests, input, before.packets_sent)
     == before.cells_to_send(input)
@@ -444,13 +441,7 @@ proof fn tick_frees_places(
   input: Port,
 ) {
   require has_ticked(before, queues, requests, tick, matching, input)
-  require all_copies_agree(before.queues, input)
-  require every a: Port, b: Port {
-    if matching.pairs_up(input, a) and matching.pairs_up(input, b) {
-      before.requests.same_cell(input, a, b)
-    }
-  }
-
+  require matching.offers_one_cell_each(before.requests)
   require tells_if_freed(before.requests, matching, input, is_freed)
   claim cells_held(queues, requests, input, before.packets_sent)
     == before.cells_to_send(input) - Int(is_freed)
