@@ -326,35 +326,8 @@ pub fn Switch.tick(edit self) -> ignorable Tick {
   deliveries = deliver_all(edit @queues, edit @requests, edit @waits, matching, finished, @now)
   tick = Tick { crossings, deliveries, rounds: matching.rounds }
   proof {
-    prove every input: Port, output: Port {
-      mirrors(@requests, @queues, input, output)
-        and is_in_order(@queues.packets(input, output), @packets_sent)
-        and has_moved(before, @queues, @requests, tick, input, output)
-    } by {
-      moves_one_queue(before, advanced, @queues, @requests, tick, matching, finished, input, output)
-    }
-
-    prove every input: Port { all_copies_agree(@queues, input) } by {
-      tick_keeps_agreeing(before, @queues, @requests, tick, matching, input)
-    }
-
-    prove every input: Port {
-      if before.requests.is_unrivaled(input) {
-        keeps_pace(before, @arbiter, cells_held(@queues, @requests, input, @packets_sent), input)
-      }
-    } by {
-      tick_keeps_pace(before, @arbiter, @queues, @requests, tick, matching, input)
-    }
-
-    if @buffer is not none {
-      prove every input: Port {
-        @ledger.occupancy[input].used == cells_held(@queues, @requests, input, @packets_sent)
-      } by {
-        is_freed = @ledger.occupancy[input].used < before.ledger.occupancy[input].used
-        tick_frees_places(before, @queues, @requests, tick, matching, is_freed, input)
-      }
-    }
-
+    moves_every_queue(before, advanced, @queues, @requests, tick, matching, finished)
+    settles_every_input(before, @arbiter, @queues, @requests, tick, matching)
     crosses_next_cells(before, tick, matching)
     if @rounds is :to_completion { leaves_no_idle_pair(before, tick, matching) }
     nothing_overtakes(before, @queues, @requests, tick)

@@ -128,7 +128,7 @@ spec fn is_requested(matching: Matching, requests: Requests) -> Bool {
 }
 
 // `advanced` is the requests between the tick's halves, and `queues` and `requests` are at its end.
-proof fn moves_one_queue(
+proof fn moves_every_queue(
   before: Switch,
   advanced: Requests,
   queues: Queues,
@@ -136,22 +136,57 @@ proof fn moves_one_queue(
   tick: Tick,
   matching: Matching,
   finished: PortSet,
-  input: Port,
-  output: Port,
 ) {
   require is_requested(matching, before.requests)
   require has_crossed(before.requests, advanced, matching, matching.outputs, finished)
   require has_delivered(before.queues, advanced, queues, requests, matching, finished)
   require lists_crossings(tick.crossings, before.requests, matching, matching.outputs)
   require lists_deliveries(tick.deliveries, before.queues, matching, finished, before.now + 1)
-  claim mirrors(requests, queues, input, output)
-  claim is_in_order(queues.packets(input, output), before.packets_sent)
-  claim has_moved(before, queues, requests, tick, input, output)
+  claim every input: Port, output: Port {
+    mirrors(requests, queues, input, output)
+      and is_in_order(queues.packets(input, output), before.packets_sent)
+      and has_moved(before, queues, requests, tick, input, output)
+  } by {
+    prove mirrors(before.requests, before.queues, input, output)
+    prove is_in_order(before.queued(input, output), before.packets_sent)
+    prove tick.pairs_up(input, output) == matching.pairs_up(input, output)
+    prove tick.delivers(input, output)
+      == (finished.has(output) and matching.source[output] == input)
+  }
+}
 
-  prove mirrors(before.requests, before.queues, input, output)
-  prove is_in_order(before.queued(input, output), before.packets_sent)
-  prove tick.pairs_up(input, output) == matching.pairs_up(input, output)
-  prove tick.delivers(input, output) == (finished.has(output) and matching.source[output] == input)
+// What a tick leaves at each input: copies that still agree, its pace, and its places in use.
+proof fn settles_every_input(
+  before: Switch,
+  after: Arbiter,
+  queues: Queues,
+  requests: Requests,
+  tick: Tick,
+  matching: Matching,
+) {
+  require is_requested(matching, before.requests) and matching.offers_one_cell_each(before.requests)
+  require after.has_kept_pace(before.arbiter, before.requests, matching.outputs)
+  require every input: Port { has_ticked(before, queues, requests, tick, matching, input) }
+
+  claim every input: Port { all_copies_agree(queues, input) } by {
+    tick_keeps_agreeing(before, queues, requests, tick, matching, input)
+  }
+
+  claim every input: Port {
+    if before.requests.is_unrivaled(input) {
+      keeps_pace(before, after, cells_held(queues, requests, input, before.packets_sent), input)
+    }
+  } by {
+    tick_keeps_pace(before, after, queues, requests, tick, matching, input)
+  }
+
+  claim every input: Port {
+    cells_held(queues, requests, input, before.packets_sent)
+      == before.cells_to_send(input) - Int(inputs_freeing(before.requests, matching).has(input))
+  } by {
+    is_freed = inputs_freeing(before.requests, matching).has(input)
+    tick_frees_places(before, queues, requests, tick, matching, is_freed, input)
+  }
 }
 
 proof fn crosses_next_cells(before: Switch, tick: Tick, matching: Matching) {
