@@ -136,8 +136,8 @@ pub type Switch {
   queues: Queues,
   requests: Requests,
   arbiter: Arbiter,
-  // It stays blank if there's no buffer.
-  ledger: Ledger,
+  // The buffer's figures.
+  ledger: Ledger?,
 }
   claim @queues.ports == @ports
   // The arbiter sees what the queues hold: a request for each one that isn't empty, with the next
@@ -148,10 +148,11 @@ pub type Switch {
   claim @packets_sent >= 0
   // The copies of a packet are in the queues of its own outputs, until those have moved past it.
   claim every input: Port { all_copies_agree(@queues, input) }
+  claim (@ledger is none) == (@buffer is none)
   // An input's places in use are the cells that it still has to send, and fit in its buffer.
-  claim if @buffer is some(buffer) {
+  claim if @buffer is some(buffer) and @ledger is some(ledger) {
     every input: Port {
-      @ledger.occupancy[input].used == @cells_to_send(input) <= buffer.size
+      ledger.occupancy[input].used == @cells_to_send(input) <= buffer.size
     }
   }
   claim if @buffer is none {
@@ -192,7 +193,7 @@ pub fn Switch.new(
     queues: Queues.new(ports),
     requests: Requests.new(ports),
     arbiter: Arbiter.new(),
-    ledger: Ledger.new(if buffer is none { 0 } else { ports }),
+    ledger: if buffer is none { none } else { Ledger.new(ports) },
   }
 }
 
@@ -318,7 +319,7 @@ pub fn Switch.tick(edit self) -> ignorable Tick {
 
   matching = @arbiter.match_ports(@requests, @rounds)
   @now += 1
-  if @buffer is not none { @ledger.release(inputs_freeing(@requests, matching)) }
+  if edit @ledger is some(ledger) { ledger.release(inputs_freeing(@requests, matching)) }
 
   var crossings = List<Crossing>()
   finished = cross(edit @requests, matching, edit crossings)
@@ -371,7 +372,8 @@ pub fn Switch.reset_waits(edit self) { @waits = Waits.new() }
 pub fn Switch.last_drops(self) -> List<Drop> {
   claim lists_drops(result, output => @dropped(output))
 
-  @ledger.last.drops()
+  ledger = @ledger else return []
+  ledger.last.drops()
 }
 
 // What `last_drops` would say if a packet of `size` bytes were sent now, for a source that holds
@@ -396,25 +398,23 @@ pub fn Switch.occupancy(self, input: Int) -> Occupancy? fails Problem {
   }
 
   from = @input_port(input)
-  if @buffer is none { none } else { @ledger.occupancy[from] }
+  @ledger.map(ledger => ledger.occupancy[from])
 }
 
 // What an input has offered to an output, and what that output has dropped.
 pub fn Switch.counts(self, input: Int, output: Int) -> Counts? fails Problem {
   (from, to) = (@input_port(input), @output_port(output))
-  if @buffer is none { none } else { @ledger.counts[from][to] }
+  @ledger.map(ledger => ledger.counts[from][to])
 }
 
 // The same for the whole switch.
-pub fn Switch.total_counts(self) -> Counts? {
-  if @buffer is none { none } else { @ledger.total }
-}
+pub fn Switch.total_counts(self) -> Counts? { @ledger?.total }
 
 // Clears the counts, as after a warm-up, and sets each peak to the places now in use.
 pub fn Switch.reset_counts(edit self) {
   claim identical(self, Switch { ..old self, ledger: @ledger })
 
-  @ledger.reset_counts()
+  if edit @ledger is some(ledger) { ledger.reset_counts() }
 }
 
 // Gives every input a new buffer, which judges the packets that are sent from now on. What's queued
@@ -430,9 +430,9 @@ pub fn Switch.change_buffer(edit self, buffer: Buffer) fails BufferProblem {
   claim if succeeds { identical(self, Switch { ..before, buffer }) }
   claim if fails or before.buffer == buffer { identical(self, before) }
 
-  if @buffer is none { fail :no_buffer }
-  fullest = @ledger.fullest_input()
-  used = @ledger.occupancy[fullest].used
+  ledger = @ledger else fail :no_buffer
+  fullest = ledger.fullest_input()
+  used = ledger.occupancy[fullest].used
   if used > buffer.size { fail :too_small(fullest, used) }
   @buffer = buffer
 }

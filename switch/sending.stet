@@ -18,8 +18,8 @@ fn Switch.offer(edit self, input: Port, outputs: PortSet, bytes: [u8]) -> Int {
     proof send_takes_places(old self, @queues, @requests, input, accepted, sent)
   }
 
-  if @buffer is not none {
-    @ledger.record(input, outputs, cells_for(bytes.size, @cell_size), verdict)
+  if edit @ledger is some(ledger) {
+    ledger.record(input, outputs, cells_for(bytes.size, @cell_size), verdict)
   }
 
   @packets_sent += 1
@@ -35,9 +35,9 @@ inline fn Switch.judge(self, input: Port, outputs: PortSet, size: Size) -> Verdi
     result.reason(output) == if outputs.has(output) { @fate(input, output, size) } else { none }
   }
 
-  buffer = @buffer else return Verdict {}
+  (some(buffer), some(ledger)) = (@buffer, @ledger) else return Verdict {}
   cells = cells_for(size, @cell_size)
-  free = buffer.size - @ledger.occupancy[input].used
+  free = buffer.size - ledger.occupancy[input].used
   if cells > free { return Verdict { full: outputs } }
 
   var over_limit = no_ports

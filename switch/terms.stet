@@ -82,7 +82,10 @@ spec fn Switch.has_outputs(self, outputs: PortSet) -> Bool {
 }
 
 // Why an output dropped the last packet that was sent, if it did.
-spec fn Switch.dropped(self, output: Port) -> DropReason? { @ledger.last.reason(output) }
+spec fn Switch.dropped(self, output: Port) -> DropReason? {
+  ledger = @ledger else return none
+  ledger.last.reason(output)
+}
 
 // Why an output would drop a packet of `size` bytes that an input sent to it now, if it would.
 spec fn Switch.fate(self, input: Port, output: Port, size: Size) -> DropReason? {
