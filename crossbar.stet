@@ -210,26 +210,12 @@ pub inline fn Switch.send(edit self, input: Int, output: Int, bytes: [u8]) -> ig
 
   claim @keeps_countdowns(old self)
 
-  from = @input_port(input)
-  to = @output_port(output)
-
-  // The queue is seldom in the cache, and can be loaded while the bytes are copied.
-  @requests.prefetch(from, to)
-  @queues.prefetch_chain(from, to)
-  if @buffer is not none { return @offer(from, PortSet.only(to), bytes) }
-
-  packet = @next_packet(bytes.size, :unicast(bytes))
-  spec sent = packet
-  push(edit @queues, edit @requests, from, to, packet)
-  proof send_takes_places(old self, @queues, @requests, from, PortSet.only(to), sent)
-  @packets_sent += 1
-  proof longer_queues_keep_countdowns(old self, self)
-  @packets_sent - 1
+  @admit(@input_port(input), :one(@output_port(output)), bytes)
 }
 
 // Like `send`, for a packet that goes to several outputs. Each gets one copy, even if it's listed
 // twice. Outputs that are ready for a cell take it in the same tick, and the rest take it later.
-pub fn Switch.multicast(edit self, input: Int, outputs: [Int], bytes: [u8]) -> ignorable Int
+pub inline fn Switch.multicast(edit self, input: Int, outputs: [Int], bytes: [u8]) -> ignorable Int
     fails Problem {
   claim succeeds
     == (0 <= input < @ports
@@ -242,10 +228,7 @@ pub fn Switch.multicast(edit self, input: Int, outputs: [Int], bytes: [u8]) -> i
 
   claim @keeps_countdowns(old self)
 
-  from = @input_port(input)
-  to = @output_ports(outputs)
-  proof has_one_member(to, outputs[0])
-  if to.count() == 1 { @send(input, outputs[0], bytes) } else { @offer(from, to, bytes) }
+  @admit(@input_port(input), Fanout.of(@output_ports(outputs)), bytes)
 }
 
 // Pairs inputs with outputs, and moves a cell across each pair.
@@ -401,7 +384,7 @@ pub fn Switch.occupancy(self, input: Int) -> Occupancy? fails Problem {
   @ledger.map(ledger => ledger.occupancy[from])
 }
 
-// What an input has offered to an output, and what that output has dropped.
+// What an input has sent to an output, and what that output has dropped.
 pub fn Switch.counts(self, input: Int, output: Int) -> Counts? fails Problem {
   (from, to) = (@input_port(input), @output_port(output))
   @ledger.map(ledger => ledger.counts[from][to])

@@ -150,6 +150,28 @@ proof fn send_takes_places(
   }
 }
 
+proof fn accepted_packet_fits(
+  before: Switch,
+  input: Port,
+  outputs: PortSet,
+  size: Size,
+  verdict: Verdict,
+  accepted: PortSet,
+) {
+  require every o: Port {
+    verdict.reason(o) == if outputs.has(o) { before.fate(input, o, size) } else { none }
+  }
+
+  require every o: Port { accepted.has(o) == outputs.without(verdict.dropped()).has(o) }
+  claim every o: Port {
+    accepted.has(o) == (outputs.has(o) and verdict.reason(o) is none)
+  }
+
+  claim if before.buffer is some(buffer) and not accepted.is_empty() {
+    before.cells_to_send(input) + cells_for(size, before.cell_size) <= buffer.size
+  }
+}
+
 proof fn drop_takes_no_places(switch: Switch) {
   claim every input: Port {
     if switch.buffer is not none {

@@ -1,29 +1,77 @@
 // The work behind `send`, `multicast` and `would_drop`: judging a packet, and queuing it.
 part of crossbar
 
-// Queues a packet for those of `outputs` that accept it, as if it had been sent to them alone.
-fn Switch.offer(edit self, input: Port, outputs: PortSet, bytes: [u8]) -> Int {
-  proved require input < @ports and @has_outputs(outputs)
-  claim @has_queued(old self, result, input, o => outputs.has(o), bytes)
+// The outputs that a packet is for. It's unicast if there's just one, which has its own case so
+// that `send` needn't make a set and search it. That would cost a switch with no buffer 1% to 2%.
+type Fanout = nowhere | one(Port) | several(PortSet)
+
+inline fn Fanout.of(outputs: PortSet) -> Fanout {
+  claim every o: Port { result.outputs().has(o) == outputs.has(o) }
+  claim if result is :several(group) { group.count() > 1 }
+
+  proof if not outputs.is_empty() { has_one_member(outputs, outputs.first_from(0)) }
+  if outputs.count() == 1 { return :one(outputs.first_from(0)) }
+  if outputs.is_empty() { :nowhere } else { :several(outputs) }
+}
+
+inline fn Fanout.outputs(self) -> PortSet {
+  match self {
+    :nowhere => no_ports
+    :one(output) => PortSet.only(output)
+    :several(outputs) => outputs
+  }
+}
+
+// Numbers a packet, and queues it for those of its outputs that accept it, as if it had been sent
+// to them alone.
+//
+// It's `inline`, as `send` and `multicast` are, since a call costs a unicast packet about 2%.
+inline fn Switch.admit(edit self, input: Port, fanout: Fanout, bytes: [u8]) -> Int {
+  proved require input < @ports and @has_outputs(fanout.outputs())
+  proved require if fanout is :several(group) { group.count() > 1 }
+  claim @has_queued(old self, result, input, o => fanout.outputs().has(o), bytes)
   claim @keeps_countdowns(old self)
 
-  verdict = @judge(input, outputs, bytes.size)
-  accepted = outputs.without(verdict.dropped())
-  if accepted.is_empty() {
-    proof drop_takes_no_places(self)
-  } else {
-    packet = @next_packet(bytes.size, contents_for(accepted, bytes))
-    spec sent = packet
-    push_to_all(edit @queues, edit @requests, input, accepted, packet)
-    proof send_takes_places(old self, @queues, @requests, input, accepted, sent)
+  var accepted = fanout
+  if @buffer is not none {
+    outputs = fanout.outputs()
+    verdict = @judge(input, outputs, bytes.size)
+    @ledger?.record(input, outputs, cells_for(bytes.size, @cell_size), verdict)
+    accepted = Fanout.of(outputs.without(verdict.dropped()))
+    proof accepted_packet_fits(old self, input, outputs, bytes.size, verdict, accepted.outputs())
   }
 
-  if edit @ledger is some(ledger) {
-    ledger.record(input, outputs, cells_for(bytes.size, @cell_size), verdict)
+  // Each arm counts the cells for itself, since doing that first is about 1% slower.
+  match accepted {
+    :nowhere => {
+      proof drop_takes_no_places(old self)
+    }
+    :one(output) => {
+      // The queue is seldom in the cache, and can be loaded while the bytes are copied.
+      @requests.prefetch(input, output)
+      @queues.prefetch_chain(input, output)
+      contents = Contents.unicast(bytes)
+      cells = cells_for(bytes.size, @cell_size)
+      packet = Packet { id: @packets_sent, cells, sent_at: @now, contents }
+      spec sent = packet
+      push(edit @queues, edit @requests, input, output, packet)
+      proof send_takes_places(old self, @queues, @requests, input, accepted.outputs(), sent)
+    }
+    :several(group) => {
+      contents = Contents.multicast(Frozen.of(Multicast { bytes, group }))
+      cells = cells_for(bytes.size, @cell_size)
+      packet = Packet { id: @packets_sent, cells, sent_at: @now, contents }
+      spec sent = packet
+      push_to_all(edit @queues, edit @requests, input, group, packet)
+      proof send_takes_places(old self, @queues, @requests, input, group, sent)
+    }
   }
 
   @packets_sent += 1
-  prove every o: Port { accepted.has(o) == (outputs.has(o) and @dropped(o) is none) }
+  prove every o: Port {
+    accepted.outputs().has(o) == (fanout.outputs().has(o) and @dropped(o) is none)
+  }
+
   proof longer_queues_keep_countdowns(old self, self)
   @packets_sent - 1
 }
@@ -58,22 +106,6 @@ inline fn Switch.judge(self, input: Port, outputs: PortSet, size: Size) -> Verdi
   Verdict { over_limit }
 }
 
-inline fn Switch.next_packet(self, size: Size, take contents: Contents) -> Packet {
-  Packet { id: @packets_sent, cells: cells_for(size, @cell_size), sent_at: @now, contents }
-}
-
-inline fn contents_for(outputs: PortSet, bytes: [u8]) -> Contents {
-  proved require not outputs.is_empty()
-  claim result.bytes() == bytes
-  claim every o: Port {
-    if outputs.has(o) { is_group_for(result.group(), o, other => outputs.has(other)) }
-  }
-
-  proof has_one_member(outputs, outputs.first_from(0))
-  if outputs.count() == 1 { return :unicast(bytes) }
-  :multicast(Frozen.of(Multicast { bytes, group: outputs }))
-}
-
 inline fn push_to_all(
   edit queues: Queues,
   edit requests: Requests,
@@ -81,7 +113,7 @@ inline fn push_to_all(
   outputs: PortSet,
   take packet: Packet,
 ) {
-  proved require input < queues.ports and packet.cells >= 1 and not outputs.is_empty()
+  proved require input < queues.ports and packet.cells >= 1
   proved require every o: Port {
     if outputs.has(o) {
       o < queues.ports and is_in_order(queues.packets(input, o), packet.id)
@@ -90,13 +122,6 @@ inline fn push_to_all(
 
   proved require every i: Port, o: Port { mirrors(requests, queues, i, o) }
   claim has_pushed(old queues, old requests, queues, requests, input, outputs, packet)
-
-  // The only output can have the packet itself, where the loop would copy a unicast one's bytes.
-  if outputs.count() == 1 {
-    proof has_one_member(outputs, outputs.first_from(0))
-    push(edit queues, edit requests, input, outputs.first_from(0), packet)
-    return
-  }
 
   for output in outputs.members() {
     spec done = outputs.without(_rest.left)
