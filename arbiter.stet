@@ -8,7 +8,8 @@
 // Little about random traffic can be predicted, so the loops here don't nest, and choose values
 // where they could have branched.
 
-part proofs/arbiter
+part proofs/arbiter/soundness, proofs/arbiter/giving_way
+part proofs/arbiter/starving, proofs/arbiter/pace
 
 import ./port_set {
   Port, PortBytes, PortSet, PortSets, after, grows, max_ports, no_ports, steps_round,
