@@ -1,8 +1,4 @@
-fn Switch.drain(edit self) -> List<Delivery> {
-  var deliveries = List<Delivery>()
-  while not @is_empty() { deliveries.append(@tick().deliveries) }
-  deliveries
-}
+import ./tests/helpers { drain, zeros }
 
 test "a packet crosses a cell at a time, and arrives whole" {
   var switch = Switch.new(4, cell_size: 4)
@@ -32,14 +28,14 @@ test "a packet crosses a cell at a time, and arrives whole" {
 test "an empty packet takes one cell" {
   var switch = Switch.new(1)
   switch.send(0, 0, "")
-  expect switch.drain().map(delivery => (delivery.bytes.size, delivery.cells)) == [(0, 1)]
+  expect drain(edit switch).map(delivery => (delivery.bytes.size, delivery.cells)) == [(0, 1)]
 }
 
 test "cells that reach an output in turns aren't mixed up" {
   var switch = Switch.new(64, cell_size: 2)
   switch.send(0, 63, "aabbc")
   switch.send(63, 63, "xxyy")
-  arrivals = switch.drain().map(delivery => (delivery.bytes.utf8_lossy(), delivery.wait))
+  arrivals = drain(edit switch).map(delivery => (delivery.bytes.utf8_lossy(), delivery.wait))
   expect arrivals == [("xxyy", 2), ("aabbc", 2)]
 }
 
@@ -103,7 +99,7 @@ fn Switch.next_waits(edit self) -> List<(Int, Int)> {
 
 test "a copy of a busy switch goes its own way" {
   var original = Switch.new(2)
-  a = original.send(0, 0, List.filled(128, u8(0)))
+  a = original.send(0, 0, zeros(128))
   original.tick()
 
   var twin = copy original
@@ -131,7 +127,7 @@ test "one cell reaches all 64 outputs in a tick" {
 test "an output that's listed twice gets one copy" {
   var switch = Switch.new(4)
   switch.multicast(0, [3, 1, 3], "x")
-  expect switch.drain().map(delivery => delivery.output) == [1, 3]
+  expect drain(edit switch).map(delivery => delivery.output) == [1, 3]
 }
 
 test "a busy output takes its copy in a later installment" {
@@ -155,7 +151,7 @@ test "multicast and other packets keep their order" {
   switch.send(0, 1, "before")
   switch.multicast(0, [1, 2], "both")
   switch.send(0, 1, "x")
-  arrivals = switch.drain().filter(delivery => delivery.output == 1)
+  arrivals = drain(edit switch).filter(delivery => delivery.output == 1)
   expect arrivals.map(delivery => delivery.bytes.utf8_lossy()) == ["before", "both", "x"]
 }
 
@@ -166,7 +162,7 @@ test "the switch reports its waits, and can forget a warm-up" {
   switch.tick()
   expect switch.waits.histogram() == [(0, 1), (1, 1)]
   switch.reset_waits()
-  _ = switch.drain()
+  _ = drain(edit switch)
   expect switch.waits.count == 2 and switch.waits.mean() == 2.5 and switch.waits.longest() == 3
 }
 
@@ -175,7 +171,7 @@ test "the switch reports its waits, and can forget a warm-up" {
 test "a run can look at its queues, and its mean and longest wait, in every tick" {
   cells = each(1, 4)
   var switch = Switch.new(2, cell_size: 1), longest: Int? = none, total = 0, count = 0
-  bytes = List.filled(cells, u8(0))
+  bytes = zeros(cells)
   for tick in 0..500_000 {
     if tick % cells == 0 {
       for input in 0..2 { switch.send(input, 0, bytes) }

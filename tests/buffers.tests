@@ -1,52 +1,21 @@
-// Finite buffers, case by case. A cell is one byte here, so a packet's size is its cells.
-import crossbar { Buffer, Counts, Delivery, Drop, Factor, Sharing, Switch, Tally }
-
-pub fn buffered(ports: Int, size: Int, sharing: Sharing) -> Switch {
-  Switch.new(ports, cell_size: 1, buffer: Buffer { size, sharing })
-}
-
-pub fn cells(count: Size) -> List<u8> { List.filled(count, u8(0)) }
-
-pub fn full(output: Int) -> Drop { Drop { output, reason: :full } }
-
-pub fn over_limit(output: Int) -> Drop { Drop { output, reason: :over_limit } }
-
-// The places in use at each input.
-pub fn used(switch: Switch) -> List<Int> {
-  range(switch).map(input => switch.occupancy(input)?.used else panic("no buffer"))
-}
-
-pub fn peaks(switch: Switch) -> List<Int> {
-  range(switch).map(input => switch.occupancy(input)?.peak else panic("no buffer"))
-}
-
-// The counts for each pair of ports, and then for the whole switch.
-pub fn all_counts(switch: Switch) -> List<Counts?> {
-  pairs = range(switch).flat_map(input => range(switch).map(output => switch.counts(input, output)))
-  pairs + [switch.total_counts()]
-}
-
-pub fn tally(copies: Int, cells: Int) -> Tally { Tally { copies, cells } }
-
-fn range(switch: Switch) -> List<Int> { List.filled_by(switch.ports, port => port) }
-
-pub fn drain(edit switch: Switch) -> List<Delivery> {
-  var deliveries = List<Delivery>()
-  while not switch.is_empty() { deliveries.append(switch.tick().deliveries) }
-  deliveries
+// Finite buffers, case by case. In a `buffered` switch, a packet's size is its cells.
+import crossbar { Buffer, Counts, Factor, Sharing, Switch }
+import ./helpers {
+  all_counts, arrivals_by_tick, buffered, drain, full, over_limit, peaks, ports_of, tally, used,
+  zeros,
 }
 
 test "a packet is accepted or dropped whole" {
   var switch = buffered(2, 4, :free)
-  switch.send(0, 0, cells(3))
+  switch.send(0, 0, zeros(3))
   expect switch.last_drops() == []
-  switch.send(0, 1, cells(2))
+  switch.send(0, 1, zeros(2))
   expect switch.last_drops() == [full(1)]
-  switch.send(1, 1, cells(4))
+  switch.send(1, 1, zeros(4))
   expect switch.last_drops() == []
   switch.tick()
   expect used(switch) == [2, 3]
-  expect switch.send(0, 1, cells(2)) == 3 and switch.last_drops() == []
+  expect switch.send(0, 1, zeros(2)) == 3 and switch.last_drops() == []
   expect switch.total_counts() == Counts { offered: tally(4, 11), full: tally(1, 2) }
   expect switch.counts(0, 1) == Counts { offered: tally(2, 4), full: tally(1, 2) }
   expect peaks(switch) == [4, 4]
@@ -58,8 +27,8 @@ test "a packet is accepted or dropped whole" {
 
 test "a cell is stored once, until its last output takes it" {
   var switch = buffered(3, 4, :free)
-  switch.send(0, 2, cells(1))
-  switch.multicast(1, [0, 1, 2], cells(2))
+  switch.send(0, 2, zeros(1))
+  switch.multicast(1, [0, 1, 2], zeros(2))
   expect used(switch) == [1, 2, 0]
 
   // Each crossing from input 1, as (output, cell), and the places that it then uses.
@@ -77,12 +46,12 @@ test "a cell is stored once, until its last output takes it" {
 
 test "a fixed cap counts the packet itself, and a full buffer comes first" {
   var switch = buffered(3, 10, :fixed(3))
-  switch.send(0, 0, cells(2))
-  switch.multicast(0, [0, 1, 2, 0], cells(2))
+  switch.send(0, 0, zeros(2))
+  switch.multicast(0, [0, 1, 2, 0], zeros(2))
   expect switch.last_drops() == [over_limit(0)]
-  switch.send(0, 0, cells(1))
+  switch.send(0, 0, zeros(1))
   expect switch.last_drops() == []
-  switch.multicast(0, [0, 1], cells(6))
+  switch.multicast(0, [0, 1], zeros(6))
   expect switch.last_drops() == [full(0), full(1)] and used(switch) == [5, 0, 0]
   expect switch.total_counts()
     == Counts { offered: tally(7, 21), full: tally(2, 12), over_limit: tally(1, 2) }
@@ -94,7 +63,7 @@ test "a dynamic threshold falls as the buffer fills" {
   var switch = buffered(2, 12, :dynamic(factor))
   for output in 0..2 {
     for _ in 0..12 {
-      switch.send(0, output, cells(1))
+      switch.send(0, output, zeros(1))
       expect switch.last_drops().all(drop => drop == over_limit(output))
     }
   }
@@ -127,25 +96,25 @@ test "a factor is a power of two from 1/64 to 64" {
 test "a threshold isn't rounded, however small or large it is" {
   // One free place gives a threshold of 1/64, which an empty queue is under.
   var small = buffered(1, 1, :dynamic(1.0 / 64.0))
-  small.send(0, 0, cells(1))
+  small.send(0, 0, zeros(1))
   expect small.last_drops() == []
 
   // With one cell queued, 64 free places give a threshold of just 1, and 65 give more.
   for (size, drops) in [(65, 1), (66, 0)] {
     var switch = buffered(1, size, :dynamic(1.0 / 64.0))
-    for _ in 0..2 { switch.send(0, 0, cells(1)) }
+    for _ in 0..2 { switch.send(0, 0, zeros(1)) }
     expect switch.last_drops().size == drops
   }
 
   var huge = buffered(1, Int.max_value(), each(Sharing.dynamic(64.0), :fixed(Int.max_value())))
-  for _ in 0..2 { huge.send(0, 0, cells(3)) }
+  for _ in 0..2 { huge.send(0, 0, zeros(3)) }
   expect used(huge) == [6]
 }
 
 test "one packet can fill a buffer under any threshold, and an empty one needs a place" {
   buffer = Buffer { size: 10, sharing: :dynamic(1.0 / 64.0) }
   var switch = Switch.new(2, cell_size: 64, buffer: buffer)
-  switch.send(0, 0, List.filled(640, u8(0)))
+  switch.send(0, 0, zeros(640))
   expect switch.last_drops() == []
   switch.send(0, 1, "")
   expect switch.last_drops() == [full(1)]
@@ -158,17 +127,17 @@ test "one packet can fill a buffer under any threshold, and an empty one needs a
 
 test "every output is judged at one moment, whether it's asked or sent to" {
   var switch = buffered(3, 8, :dynamic(1))
-  switch.send(0, 0, cells(4))
+  switch.send(0, 0, zeros(4))
   before = all_counts(switch)
   expect switch.would_drop(0, [0, 1, 2], 4) == [over_limit(0)]
   expect all_counts(switch) == before and peaks(switch) == [4, 0, 0]
   expect used(switch) == [4, 0, 0] and switch.last_drops() == []
-  expect switch.multicast(0, [0, 1, 2], cells(4)) == 1
+  expect switch.multicast(0, [0, 1, 2], zeros(4)) == 1
   expect switch.last_drops() == [over_limit(0)] and used(switch) == [8, 0, 0]
   after = all_counts(switch)
   expect switch.would_drop(0, [1], 0) == [full(1)]
   expect switch.would_drop(0, [3], 1) fails :no_such_output(3)
-  expect switch.multicast(0, [1, 3], cells(1)) fails :no_such_output(3)
+  expect switch.multicast(0, [1, 3], zeros(1)) fails :no_such_output(3)
   expect all_counts(switch) == after and peaks(switch) == [8, 0, 0]
   expect switch.last_drops() == [over_limit(0)] and used(switch) == [8, 0, 0]
 }
@@ -184,9 +153,7 @@ test "a packet that one output accepts is unicast, and doesn't give way" {
   a = switch.send(0, 1, "A")
   b = switch.multicast(0, [0, 1], "B")
   expect switch.last_drops() == [over_limit(1)]
-  expect switch.tick().deliveries.map(delivery => (delivery.packet, delivery.output)) == [(b, 0)]
-  expect switch.tick().deliveries.map(delivery => (delivery.packet, delivery.output)) == [(a, 1)]
-  expect switch.is_empty()
+  expect arrivals_by_tick(edit switch) == [[(b, 0)], [(a, 1)]]
 }
 
 test "a multicast cell doesn't give way for an output that dropped it" {
@@ -202,13 +169,13 @@ test "beside a crowded output, a dynamic threshold loses none of the others' pac
     each((Sharing.free, [969, 242, 242], [16, 16, 0]), (:dynamic(1), [985, 0, 0], [9, 8, 0]))
   var switch = buffered(3, 16, sharing)
   for t in 0..1000 {
-    for input in 0..2 { switch.send(input, 0, cells(1)) }
-    if t % 4 == 0 { switch.multicast(0, [1, 2], cells(1)) }
+    for input in 0..2 { switch.send(input, 0, zeros(1)) }
+    if t % 4 == 0 { switch.multicast(0, [1, 2], zeros(1)) }
     switch.tick()
   }
 
   for output in 0..3 {
-    column = range(switch).filter_map(input => switch.counts(input, output))
+    column = ports_of(switch).filter_map(input => switch.counts(input, output))
     expect column.sum(counts => counts.offered.copies) == if output == 0 { 2000 } else { 250 }
     expect column.sum(counts => counts.full.copies + counts.over_limit.copies) == lost[output]
   }
@@ -218,7 +185,7 @@ test "beside a crowded output, a dynamic threshold loses none of the others' pac
 
 test "clearing the counts and forgetting the waits don't affect each other" {
   var switch = buffered(2, 4, :free)
-  for _ in 0..5 { switch.send(0, 0, cells(1)) }
+  for _ in 0..5 { switch.send(0, 0, zeros(1)) }
   switch.tick()
   counts = all_counts(switch)
   switch.reset_waits()
@@ -242,7 +209,7 @@ test "a run can look at the figures, and ask about a packet, in every tick" {
 test "the last drops are kept until another packet gets a number" {
   var switch = buffered(2, 1, :free)
   expect switch.last_drops() == []
-  switch.multicast(0, [1, 0], cells(2))
+  switch.multicast(0, [1, 0], zeros(2))
   switch.tick()
   expect switch.send(0, 2, "x") fails :no_such_output(2)
   expect switch.multicast(0, [], "x") fails :no_outputs
@@ -252,7 +219,7 @@ test "the last drops are kept until another packet gets a number" {
 
 test "a switch without a buffer drops nothing, and has no figures" {
   var switch = Switch.new(2, cell_size: 1)
-  switch.multicast(0, [0, 1], cells(1000))
+  switch.multicast(0, [0, 1], zeros(1000))
   expect switch.last_drops() == [] and switch.occupancy(0) is none
   expect switch.would_drop(0, [0, 1], 1 << 56) == []
   switch.reset_counts()

@@ -2,8 +2,7 @@
 import crossbar { Rounds, Switch }
 import random
 import ./audit { Audit }
-
-fn zeros(size: Size) -> List<u8> { List.filled(size, u8(0)) }
+import ./helpers { zeros }
 
 test "one rival packet doesn't leave a stream at 80% load behind" {
   var switch = Switch.new(4)

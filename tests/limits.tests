@@ -1,6 +1,7 @@
 // The traffic that README.md says a switch falls behind with, while an input has rivals.
 import crossbar { Buffer, Rounds, Sharing, Switch, Waits }
 import random
+import ./helpers { zeros }
 
 // Input 0 multicasts to both outputs at 60% load, and input 1 sends output 0 a cell every
 // `rival_gap` ticks. Returns the waits at output 1.
@@ -35,7 +36,7 @@ test "with a buffer, that quiet output drops copies under every sharing rule" {
 
 test "a stream recovers beside an output that's only busy, since its quiet one waits" {
   var switch = Switch.new(2)
-  switch.send(1, 0, List.filled(12_800, u8(0)))
+  switch.send(1, 0, zeros(12_800))
   run_beside_rival(edit switch, rival_gap: 3)
   expect (switch.queued_cells(0, 0), switch.queued_cells(0, 1)) == (0, 0)
   expect (switch.waits.count, switch.waits.longest()) == (92_001, 401)

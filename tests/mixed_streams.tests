@@ -1,6 +1,7 @@
 // An input that mixes multicast and unicast packets. Every packet here is one cell.
 import crossbar { Rounds, Switch }
 import random
+import ./helpers { arrivals_by_tick, next_arrivals }
 
 test "one rival cell costs a mixed stream one tick" {
   var switch = Switch.new(2)
@@ -35,17 +36,6 @@ test "a mixed stream at 70% load hardly waits beside a trickle from other inputs
 
   mean = switch.waits.mean() else panic("nothing arrived")
   expect mean < 1.0
-}
-
-// The (packet, output) pairs that the next tick delivers, in order of output.
-fn next_arrivals(edit switch: Switch) -> List<(Int, Int)> {
-  switch.tick().deliveries.map(delivery => (delivery.packet, delivery.output))
-}
-
-fn arrivals_by_tick(edit switch: Switch) -> List<List<(Int, Int)>> {
-  var ticks = List<List<(Int, Int)>>()
-  while not switch.is_empty() { ticks.push(next_arrivals(edit switch)) }
-  ticks
 }
 
 test "a unicast cell keeps its turn, though a multicast cell is older" {
