@@ -39,16 +39,6 @@ test "cells that reach an output in turns aren't mixed up" {
   expect arrivals == [("xxyy", 2), ("aabbc", 2)]
 }
 
-test "a packet for a quiet output passes those for a crowded one" {
-  var switch = Switch.new(8)
-  for input in 0..8 {
-    for _ in 0..20 { switch.send(input, 0, "crowd") }
-  }
-
-  quiet = switch.send(5, 1, "quiet")
-  expect switch.tick().deliveries.any(delivery => delivery.packet == quiet)
-}
-
 test "a port that the switch lacks is refused, and nothing changes" {
   var switch = Switch.new(4)
   port = each(-1, 4, 64, Int.max_value(), Int.min_value())

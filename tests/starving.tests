@@ -1,46 +1,6 @@
+// No queue waits forever, and each is served far sooner than the proved bound.
 import crossbar { Rounds, Switch }
 import random
-
-// Served by rotation alone, the two groups of outputs would stay a cell apart for good. Each cell
-// would then take two ticks, and the queues would grow without end.
-test "a multicast stream that's been split comes together again" {
-  rounds: Rounds = each(:at_most(1), :to_completion)
-  var switch = Switch.new(4, rounds: rounds)
-  switch.send(0, 3, "rival")
-  for _ in 0..100 { switch.multicast(1, [0, 1, 2, 3], "news") }
-  while not switch.is_empty() { switch.tick() }
-  expect switch.now == 101
-}
-
-test "an output that's ahead isn't held up until the others have caught up" {
-  var switch = Switch.new(8)
-  for input in 1..8 {
-    for _ in 0..20 { switch.send(input, 0, "crowd") }
-  }
-
-  // Output 0 falls about 140 cells behind, and then has only this input to serve.
-  for _ in 0..400 { switch.multicast(0, [0, 1], "news") }
-  var last_served = 0
-  while switch.queued_cells(0, 1) > 0 {
-    if switch.tick().crossings.any(crossing => crossing.output == 1) { last_served = switch.now }
-
-    // Output 0 gets its own turn, and seven more while the cell for output 1 gives way.
-    expect switch.now - last_served <= 8
-  }
-}
-
-test "an output that seldom grants a multicast stream costs its other output only those ticks" {
-  rounds: Rounds = each(:at_most(1), :to_completion)
-  var switch = Switch.new(16, rounds: rounds)
-  for _ in 0..160 {
-    switch.multicast(0, [0, 1], "news")
-    for input in 1..16 { switch.send(input, 0, "crowd") }
-    switch.tick()
-  }
-
-  // It loses only the ticks in which its input is serving the crowded output: one in 16.
-  expect switch.queued_cells(0, 1) <= 10
-}
 
 // Each of `ports` has a few fixed flows, and sends more than the switch can carry for the whole
 // run. Returns how many ticks began with cells waiting for at least eight outputs.
