@@ -1,7 +1,19 @@
 // What several files of tests share. It has no tests of its own.
 import crossbar { Buffer, Counts, Delivery, Drop, Sharing, Switch, Tally }
+import random
 
 pub fn zeros(size: Size) -> List<u8> { List.filled(size, u8(0)) }
+
+// One output, or in `multicast_share` of the draws, from two to `most`, which may repeat.
+pub fn draw_outputs(
+  ports: Int,
+  multicast_share: F64,
+  most: Int,
+  edit rng: random.Rng,
+) -> List<Int> {
+  fanout = if rng.chance(multicast_share) { 2 + rng.below(most - 1) } else { 1 }
+  List.filled_by(fanout, _ => rng.below(ports))
+}
 
 pub fn drain(edit switch: Switch) -> List<Delivery> {
   var deliveries = List<Delivery>()

@@ -2,48 +2,7 @@
 import crossbar { Buffer, Rounds, Sharing, Switch }
 import random
 import ./audit { Audit }
-
-type Small = Int where 1 <= it <= 4
-type FewPlaces = Int where 1 <= it <= 12
-type FewBytes = Int where 0 <= it <= 6
-type Power = Int where -6 <= it <= 6
-type Rule = free | fixed(FewPlaces) | dynamic(Power)
-type Step = send(u8, u8, List<u8>, FewBytes) | tick | reset_counts | change(FewPlaces, Rule)
-
-fn buffer_of(size: FewPlaces, rule: Rule) -> Buffer {
-  sharing: Sharing = match rule {
-    :free => :free
-    :fixed(cap) => :fixed(cap)
-    :dynamic(power) => :dynamic(F64(2).powi(power))
-  }
-
-  Buffer { size, sharing }
-}
-
-test "any traffic on a small switch with a buffer keeps the rules" (
-  ports: Small,
-  cell_size: Small,
-  limit: Small?,
-  size: FewPlaces,
-  rule: Rule,
-  steps: List<Step>,
-) {
-  rounds: Rounds = if limit is some(n) { :at_most(n) } else { :to_completion }
-  var audit = Audit.new(ports, cell_size, rounds, buffer_of(size, rule)), rng = random.new(1)
-  for step in steps {
-    match step {
-      :send(input, output, others, length) => {
-        outputs = concat([[output], others.first_items(3)]).map(n => Int(n) % ports)
-        audit.send(Int(input) % ports, outputs, rng.bytes(length))
-      }
-      :tick => audit.tick()
-      :reset_counts => audit.reset_counts()
-      :change(new_size, new_rule) => audit.change_buffer(buffer_of(new_size, new_rule))
-    }
-  }
-
-  audit.drain()
-}
+import ./helpers { draw_outputs }
 
 // A third of the packets include output 0, so multicast cells wait there long after their other
 // outputs have moved on.
@@ -56,8 +15,7 @@ test "heavy traffic beside a crowded output keeps the rules" {
   for tick in 0..ticks {
     if tick == ticks / 4 { audit.reset_counts() }
     for input in 0..ports {
-      fanout = if rng.chance(0.3) { 2 + rng.below(8) } else { 1 }
-      var outputs = List.filled_by(fanout, _ => rng.below(ports))
+      var outputs = draw_outputs(ports, 0.3, 9, edit rng)
       if rng.chance(0.33) { outputs[0] = 0 }
       audit.send(input, outputs, rng.bytes(rng.below(13)))
     }

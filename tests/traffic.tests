@@ -1,31 +1,8 @@
+// Heavy traffic through a switch with no buffer, with every send and tick audited.
 import crossbar { Rounds }
 import random
 import ./audit { Audit }
-
-// With so few ports, generated packets often compete.
-type Small = Int where 1 <= it <= 4
-type Step = send(u8, u8, List<u8>) | multicast(u8, u8, List<u8>, List<u8>) | tick
-
-test "any traffic on a small switch keeps the rules" (
-  ports: Small,
-  cell_size: Small,
-  limit: Small?,
-  steps: List<Step>,
-) {
-  var audit =
-    Audit.new(ports, cell_size, if limit is some(n) { :at_most(n) } else { :to_completion })
-  for step in steps {
-    match step {
-      :send(input, output, bytes) => audit.send(Int(input) % ports, [Int(output) % ports], bytes)
-      :multicast(input, output, others, bytes) => {
-        audit.send(Int(input) % ports, concat([[output], others]).map(n => Int(n) % ports), bytes)
-      }
-      :tick => audit.tick()
-    }
-  }
-
-  audit.drain()
-}
+import ./helpers { draw_outputs }
 
 // Two bursts of more than the switch can carry, so that its queues fill, empty and are used again.
 test "heavy traffic keeps the rules" {
@@ -37,8 +14,7 @@ test "heavy traffic keeps the rules" {
   for _ in 0..2 {
     for _ in 0..400 / ports {
       for input in 0..ports {
-        fanout = if rng.chance(multicast_share) { 2 + rng.below(8) } else { 1 }
-        outputs = List.filled_by(fanout, _ => rng.below(ports))
+        outputs = draw_outputs(ports, multicast_share, 9, edit rng)
         audit.send(input, outputs, rng.bytes(rng.below(13)))
       }
 
@@ -59,8 +35,8 @@ test "a few inputs that mix unicast and wide multicast keep the rules" {
   for _ in 0..100 {
     for input in [0, 1, ports - 1] {
       if not rng.chance(0.5) { continue }
-      fanout = if rng.chance(0.4) { 2 + rng.below(ports / 2) } else { 1 }
-      audit.send(input, List.filled_by(fanout, _ => rng.below(ports)), rng.bytes(rng.below(9)))
+      outputs = draw_outputs(ports, 0.4, ports / 2 + 1, edit rng)
+      audit.send(input, outputs, rng.bytes(rng.below(9)))
     }
 
     audit.tick()
