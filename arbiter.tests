@@ -1,13 +1,18 @@
 fn requests_of(pairs: [(Port, Port)]) -> Requests {
-  var requests = Requests.new()
-  for (input, output) in pairs { requests.raise(input, output) }
+  var requests = Requests.new(max_ports)
+  for (input, output) in pairs {
+    requests.raise(input, output, packet: 0, cells: 1, group: none)
+  }
+
   requests
 }
 
 fn every_request(ports: Int) -> Requests {
-  var requests = Requests.new()
+  var requests = Requests.new(max_ports)
   for input in 0..ports {
-    for output in 0..ports { requests.raise(input, output) }
+    for output in 0..ports {
+      requests.raise(input, output, packet: 0, cells: 1, group: none)
+    }
   }
 
   requests

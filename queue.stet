@@ -15,7 +15,7 @@ pub data Packet { id: Int, cells: Size, sent_at: Int, contents: Contents }
 // A multicast packet is in the queue for each of its outputs, but its bytes are stored once.
 pub type Contents = unicast(List<u8>) | multicast(Frozen<Multicast>)
 
-// `group` is all the outputs that the packet was sent to, even those that now have it.
+// `group` is all the outputs that accepted the packet, even those that now have it.
 pub data Multicast { bytes: List<u8>, group: PortSet }
 
 pub fn Contents.group(self) -> PortSet? {

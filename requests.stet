@@ -4,7 +4,7 @@
 import ./port_set { Port, PortSet, max_ports, no_ports }
 
 // The next cell of a queue's first packet, which has `cells` in all. If that's a multicast packet,
-// `group` is all the outputs that it was sent to.
+// `group` is all the outputs that accepted it.
 pub data Head { packet: Int = 0, cell: Int = 0, cells: Int = 0, group: PortSet = no_ports }
 
 // These two take no branches, since their answers are hard to predict.
@@ -46,7 +46,7 @@ pub type Requests {
     }
   }
 
-pub fn Requests.new(ports: Size = max_ports) -> Requests {
+pub fn Requests.new(ports: Size) -> Requests {
   claim every input: Port, output: Port { not result.has(input, output) }
 
   Requests {
@@ -62,7 +62,7 @@ pub spec fn Requests.head(self, input: Port, output: Port) -> Head {
   if @has(input, output) { @heads[input][output] } else { Head {} }
 }
 
-// The outputs that a queue's first packet was sent to, if it's a multicast one.
+// The outputs that accepted a queue's first packet, if it's a multicast one.
 pub spec fn Requests.group(self, input: Port, output: Port) -> PortSet? {
   if @multicast[input].has(output) { @heads[input][output].group } else { none }
 }
@@ -101,9 +101,9 @@ pub inline fn Requests.raise(
   edit self,
   input: Port,
   output: Port,
-  packet: Int = 0,
-  cells: Int = 1,
-  group: PortSet? = none,
+  packet: Int,
+  cells: Int,
+  group: PortSet?,
 ) {
   claim @has(input, output)
     and @head(input, output) == Head { packet, cells, group: group else no_ports }

@@ -357,9 +357,9 @@ inline fn by_input(outputs: PortSet, source: PortBytes) -> PortSets {
   grants
 }
 
-// For each of three bits and each number below 8, all ones if the number lacks that bit.
 const ones = u64.max_value()
 
+// For each of three bits and each number below 8, all ones if the number lacks that bit.
 const where_clear: [[u64; 8]; 3] = [
   [ones, 0, ones, 0, ones, 0, ones, 0],
   [ones, ones, 0, 0, ones, ones, 0, 0],

@@ -26,7 +26,7 @@ test "heavy traffic keeps the rules" {
 }
 
 // With only three inputs sending, each has many grants to choose from in a round: unicast and
-// multicast, older and newer, and inside and outside the outputs of the packet in turn.
+// multicast, older and newer, and inside and outside the group of the oldest multicast cell.
 test "a few inputs that mix unicast and wide multicast keep the rules" {
   set_time_limit(120s)
   ports = each(4, 12, 64)
