@@ -224,18 +224,18 @@ These are examples, and a lower load isn't sure to be safe.
 Cut the run into long stretches of equal length. After each, read `waits.longest()`, add up each input's `queued_cells`, and call `reset_waits()`. If the switch is keeping up, those figures level off, and if it isn't, they rise from one stretch to the next. Don't go by the whole switch's mean alone, since it counts only what has arrived, and other flows can hide a slow one. A buffer limits the queues and the waits, so there look for drops that keep coming, in `counts` or `total_counts()`.
 
 ## Speed
-A tick on 64 ports takes a few microseconds. These figures are medians of seven runs on one core of a shared Intel Xeon server, and include making the traffic. To time your own machine, build the programs in bench/ as you would the demo.
+A tick on 64 ports takes a few microseconds. These figures are medians of seven runs on one core of a shared Intel Xeon server, and include making the traffic. Single runs there vary by a third or more. To time your own machine, build the programs in bench/ as you would the demo.
 
-bench/sweep.stet makes seven simulations of 200,000 ticks each, with packets of mixed sizes, at loads of 50% to 95%. It takes about 3 s, or 2 microseconds a tick, and about a fifth longer without AVX-512. It peaks at 15 MB, most of which is the bytes queued for an overloaded output.
+bench/sweep.stet makes seven simulations of 200,000 ticks each, with packets of mixed sizes, at loads of 50% to 95%. It takes about 2.7 s, or 2 microseconds a tick, and about a fifth longer without AVX-512. It peaks at 15 MB, most of which is the bytes queued for an overloaded output.
 
 bench/main.stet times other kinds of traffic. In these, rounds run to completion:
 
 | Traffic | Outputs busy | Microseconds a tick | With a buffer |
 |-|-|-|-|
 | One-cell packets | 10% | 0.6 | |
-| One-cell packets | 95% | 5 | 7 |
-| 1,500-byte packets | 95% | 1.2 | |
-| One-cell packets for 8 outputs | 80% | 4.5 | 5.7 |
+| One-cell packets | 95% | 4.6 | 6.2 |
+| 1,500-byte packets | 95% | 1.1 | |
+| One-cell packets for 8 outputs | 80% | 4.1 | 5.7 |
 
 `percentile` and `histogram` go through every length of wait, so they get slower as an overloaded output's waits grow. Call them now and then, and not in every tick. The other figures are cheap at any time.
 

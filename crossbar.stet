@@ -228,7 +228,14 @@ pub inline fn Switch.multicast(edit self, input: Int, outputs: [Int], bytes: [u8
 
   claim @keeps_countdowns(old self)
 
-  @admit(@input_port(input), Fanout.of(@output_ports(outputs)), bytes)
+  from = @input_port(input)
+  to = match outputs {
+    // This arm is only for speed, since the other would give the same answer.
+    [output] => Fanout.one(@output_port(output))
+    else => Fanout.of(@output_ports(outputs))
+  }
+
+  @admit(from, to, bytes)
 }
 
 // Pairs inputs with outputs, and moves a cell across each pair.

@@ -77,7 +77,10 @@ inline fn Switch.admit(edit self, input: Port, fanout: Fanout, bytes: [u8]) -> I
 }
 
 // Which of `outputs` would drop a packet of `size` bytes that was sent now.
-inline fn Switch.judge(self, input: Port, outputs: PortSet, size: Size) -> Verdict {
+//
+// Being `simd` keeps it out of line. Inlined wherever a packet is sent, it slows the multicast runs
+// in bench/main.stet by 2% to 4%.
+simd fn Switch.judge(self, input: Port, outputs: PortSet, size: Size) -> Verdict {
   proved require input < @ports and @has_outputs(outputs)
   claim every output: Port {
     result.reason(output) == if outputs.has(output) { @fate(input, output, size) } else { none }
