@@ -13,7 +13,7 @@ Each tick pairs inputs with outputs in one or more *rounds*, and each round has 
 
 A port chooses by going round the other side's ports, from a starting point called its *priority*. A pair that's made in a tick's first round moves both priorities on, so that the ports take turns. Rounds *run to completion* if they go on until another would add no pair. You can also limit them, as real hardware does. For packets with one output, this method is McKeown's iSLIP.
 
-A *unicast* packet is for one output, and a *multicast* packet is for several. A multicast packet waits in the input's ordinary queue for each of its outputs, though its cells count only once in the input's load. The cell that an input offers goes at once to all the outputs that grant it and need that cell next. The others get it in later ticks, or *installments*. To bring those outputs back in step, a multicast cell may *give way* to an older cell, by a rule that's in NOTES.md.
+A *unicast* packet is for one output, and a *multicast* packet is for several. A multicast packet waits in the input's ordinary queue for each of its outputs, though its cells count only once in the input's load. The cell that an input offers goes at once to all the outputs that grant it and need that cell next. The others get it in later ticks, or *installments*. To bring those outputs back in step, a multicast cell may *give way* to an older cell. NOTES.md says exactly how multicast changes the rounds.
 
 ## Running a simulation
 Make a project, and add this package to it:
