@@ -148,10 +148,6 @@ proof fn moves_every_queue(
       and has_moved(before, queues, requests, tick, input, output)
   } by {
     prove mirrors(before.requests, before.queues, input, output)
-    prove is_in_order(before.queued(input, output), before.packets_sent)
-    prove tick.pairs_up(input, output) == matching.pairs_up(input, output)
-    prove tick.delivers(input, output)
-      == (finished.has(output) and matching.source[output] == input)
   }
 }
 
